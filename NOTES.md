@@ -1,0 +1,16 @@
+# Notes
+
+## Open questions
+- **Which orderings does a checksum make unnecessary?** The spec doesn't say. Here "A before C" is dropped just when C's checksum covers A, directly or through other checksums. That assumes recovery ignores C unless all that it covers is intact, so whatever waits for C still waits for A.
+- **May two writes cover each other?** Here that's a cycle, since neither checksum could be computed first.
+- **Does the last round need a flush?** Only if an announcement waits for it. A write that nothing waits for, such as a checkpoint, is left unflushed.
+
+## Rules that must always hold
+1. Every ordering that I require has a flush between its two writes, and success is never announced before what it waits for is durable.
+2. No safe schedule has fewer flushes, and the chain that I'm shown has one of my own orderings for each flush.
+3. An ordering is dropped just when a checksum that I declared makes it unnecessary.
+4. Circular requirements get a real cycle and never a schedule. Nothing else is called a cycle.
+5. Each crash that I'm shown is one that the simulated disk could produce, and it breaks one of my requirements.
+6. My schedule is called safe only if no crash can break a requirement.
+
+## Other rules
