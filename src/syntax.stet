@@ -1,0 +1,40 @@
+// What protocols and schedules have in common: a statement on each line, written as
+// `KEYWORD WORD... : remark  # comment`.
+
+// Events and links take at least two bytes of input each, so this keeps them within the 2^30 that a
+// graph can hold, and keeps line numbers within a u32.
+pub const max_input_bytes = 1 << 31
+
+pub data Statement { line: u32, keyword: Str, words: [Str], remark: Str }
+pub data Mistake { line: u32?, message: Text }
+
+pub fn Statement.mistake(self, message: Str) -> Mistake { Mistake { line: @line, message } }
+
+// Calls `handle` for each line that has a statement.
+pub fn each_statement(text: Str, handle: fn(Statement) fails Mistake) {
+  var words = List<Str>()
+  for index, whole_line in text.lines() {
+    line = u32(index + 1)
+    (code, _) = whole_line.cut('#')
+    if not is_printable(code) {
+      fail Mistake { line, message: "there's a control character" }
+    }
+
+    (head, remark) = code.cut(':')
+    words.clear()
+    for word in head.words() { words.push(word) }
+    if words.first() is some(keyword) {
+      handle(Statement { line, keyword, words: words[1..], remark: (remark else "").trim() })
+    } else if remark is not none {
+      fail Mistake { line, message: "expected a statement before the colon" }
+    }
+  }
+}
+
+const plain_ascii = ascii_set_where(c => c is ' '..='~' | '\t')
+
+// Names and remarks are printed back, so they mustn't hold anything that a terminal would act on.
+fn is_printable(code: Str) -> Bool {
+  code.bytes.skip(0, plain_ascii) == code.size
+    or code.chars.all(c => c == '\t' or not c.is_unsafe_to_print())
+}
