@@ -1,7 +1,9 @@
 // The command line, the files and the exit codes. No other module uses a port.
 import cli
 import io
+import ./dependencies { Dependencies }
 import ./protocol { Protocol }
+import ./report
 import ./syntax { Mistake }
 
 // Places as few disk flushes as a commit protocol allows, and explains each one.
@@ -9,6 +11,15 @@ type Command =
   | plan(protocol: cli.FileOrDash)  // print a schedule with the fewest flushes
 
 Command is cli.Cli
+
+table Exit    | code: u8 {
+  sound       | 0
+  faulty      | 1
+  bad_input   | 2
+  lost_output | 3
+}
+
+type Answer { text: Text, exit: Exit }
 
 // Input that can't be read or understood.
 type BadInput { message: Text }
@@ -26,13 +37,27 @@ fn load<T: Owned>(file: cli.FileOrDash, parse: fn(Str) -> T fails Mistake) -> T 
   }
 }
 
-fn main() -> u8 {
-  :plan(file) = cli.read<Command>("flushes") catch error { return cli.report(error) }
-  protocol = load(file, Protocol.parse) catch bad {
-    io.print_error("flushes: {bad.message}")
-    return 2
+fn run(command: Command) -> Answer {
+  :plan(file) = command
+  protocol = load(file, Protocol.parse)
+  dependencies = Dependencies(protocol.events.size, protocol.links) catch cycle {
+    return Answer { text: report.cycle(protocol, cycle), exit: :faulty }
   }
 
-  Console.print("{protocol.events.size} events and {protocol.links.size} links")
-  0
+  Answer { text: "{dependencies.links.size} links and no cycle\n", exit: :sound }
+}
+
+fn complain(exit: Exit, message: Str) -> u8 {
+  io.print_error("flushes: {message}")
+  exit.code
+}
+
+fn main() -> u8 {
+  command = cli.read<Command>("flushes") catch error { return cli.report(error) }
+  answer = run(command) catch bad { return complain(:bad_input, bad.message) }
+  io.with_stdout(add => add(answer.text)) catch error {
+    return complain(:lost_output, "the output is incomplete: {error}")
+  }
+
+  answer.exit.code
 }

@@ -16,3 +16,21 @@ test "input that can't be used is refused, with its place" with scenarios {
     expect run_command("plan").exit_code == 2
   })
 }
+
+test "circular requirements are reported as a cycle" with scenarios {
+  protocol = """
+    write inode directory bitmap
+    need bitmap before inode
+    need inode before directory: creating a file
+    need directory before inode: removing another
+    """
+  stdout = """
+    No schedule is possible, because these requirements form a cycle:
+      inode must be durable before directory begins (line 3): creating a file
+      directory must be durable before inode begins (line 4): removing another
+
+    """
+  with_tool(() => {
+    expect run_command("plan -", input: protocol) == CommandResult { exit_code: 1, stdout }
+  })
+}
