@@ -2,6 +2,7 @@
 import cli
 import io
 import ./dependencies { Dependencies }
+import ./planner
 import ./protocol { Protocol }
 import ./report
 import ./syntax { Mistake }
@@ -44,7 +45,7 @@ fn run(command: Command) -> Answer {
     return Answer { text: report.cycle(protocol, cycle), exit: :faulty }
   }
 
-  Answer { text: "{dependencies.links.size} links and no cycle\n", exit: :sound }
+  Answer { text: report.plan(protocol, planner.plan(dependencies)), exit: :sound }
 }
 
 fn complain(exit: Exit, message: Str) -> u8 {

@@ -1,6 +1,8 @@
 // These tests run the real main on a simulated machine.
 import server/scenarios { CommandResult, run_command, write_file }
 
+const journal: [u8] = embed "../examples/journal.protocol"
+
 fn with_tool(scene: fn()) { scenarios.run(main, autostart: false, scene) }
 
 fn refusal(message: Str) -> CommandResult {
@@ -32,5 +34,31 @@ test "circular requirements are reported as a cycle" with scenarios {
     """
   with_tool(() => {
     expect run_command("plan -", input: protocol) == CommandResult { exit_code: 1, stdout }
+  })
+}
+
+test "a journal needs two flushes, and each has a reason" with scenarios {
+  stdout = """
+    # 2 flushes, the fewest possible.
+    write data descriptor metadata
+    flush  # 1
+    write commit
+    flush  # 2
+    announce fsync-done
+    write checkpoint
+
+    # Why each flush remains. These form one chain, so no two can share a flush:
+    #   flush 1: descriptor must be durable before commit begins (line 4): replay must never see half a transaction
+    #   flush 2: commit must be durable before checkpoint begins (line 6): a torn checkpoint is repaired from the journal
+
+    """
+  with_tool(() => {
+    expect run_command("plan -", input: journal) == CommandResult { stdout }
+  })
+}
+
+test "an empty protocol needs no flush" with scenarios {
+  with_tool(() => {
+    expect run_command("plan -") == CommandResult { stdout: "# 0 flushes, the fewest possible.\n" }
   })
 }
