@@ -22,7 +22,7 @@ pub fn Dependencies.new(event_count: Size, take links: List<Link>) -> Dependenci
 }
 
 // The graph in which each event points at the events that it depends on.
-pub fn prerequisites(event_count: Size, links: [Link]) -> Graph {
+fn prerequisites(event_count: Size, links: [Link]) -> Graph {
   edges = links.map(link => (Int(link.later), Int(link.earlier)))
   Graph.from_edges(event_count, edges) else panic("a protocol's links fit in a graph")
 }

@@ -1,9 +1,10 @@
 // The command line, the files and the exit codes. No other module uses a port.
 import cli
 import io
+import ./checksums
 import ./dependencies { Dependencies }
 import ./planner
-import ./protocol { Protocol }
+import ./protocol { Link, Protocol }
 import ./report
 import ./syntax { Mistake }
 
@@ -38,14 +39,20 @@ fn load<T: Owned>(file: cli.FileOrDash, parse: fn(Str) -> T fails Mistake) -> T 
   }
 }
 
+// Returns the dependency graph, and the orderings that checksums let it leave out.
+fn analyze(protocol: Protocol) -> (Dependencies, List<Link>) {
+  pruned = checksums.prune(protocol.events.size, protocol.links)
+  (Dependencies(protocol.events.size, pruned.kept), pruned.dropped)
+}
+
 fn run(command: Command) -> Answer {
   :plan(file) = command
   protocol = load(file, Protocol.parse)
-  dependencies = Dependencies(protocol.events.size, protocol.links) catch cycle {
+  (dependencies, dropped) = analyze(protocol) catch cycle {
     return Answer { text: report.cycle(protocol, cycle), exit: :faulty }
   }
 
-  Answer { text: report.plan(protocol, planner.plan(dependencies)), exit: :sound }
+  Answer { text: report.plan(protocol, planner.plan(dependencies), dropped), exit: :sound }
 }
 
 fn complain(exit: Exit, message: Str) -> u8 {

@@ -62,3 +62,33 @@ test "an empty protocol needs no flush" with scenarios {
     expect run_command("plan -") == CommandResult { stdout: "# 0 flushes, the fewest possible.\n" }
   })
 }
+
+test "a checksum saves a flush, and still passes a dependency on" with scenarios {
+  protocol = """
+    write erase record commit
+    need erase before record
+    need record before commit
+    checksum commit covers record
+    announce done after commit
+    """
+  stdout = """
+    # 2 flushes, the fewest possible.
+    write erase
+    flush  # 1
+    write record commit
+    flush  # 2
+    announce done
+
+    # Why each flush remains. These form one chain, so no two can share a flush:
+    #   flush 1: erase must be durable before record begins (line 2)
+    #        and commit holds a checksum of record, and doesn't count without it (line 4)
+    #   flush 2: commit must be durable before done is announced (line 5)
+
+    # Dropped, because the later write's checksum covers the earlier one:
+    #   record before commit (line 3)
+
+    """
+  with_tool(() => {
+    expect run_command("plan -", input: protocol) == CommandResult { stdout }
+  })
+}

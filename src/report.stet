@@ -4,7 +4,7 @@ import ./planner { Plan }
 import ./protocol { Link, Protocol }
 
 // The explanations are comments, so that the whole report can be read back as a schedule.
-pub fn plan(protocol: Protocol, found: Plan) -> Text {
+pub fn plan(protocol: Protocol, found: Plan, dropped: [Link]) -> Text {
   var out = "# {flushes(found.schedule.flush_count)}, the fewest possible.\n"
   out.add(found.schedule.format(protocol))
 
@@ -19,6 +19,15 @@ pub fn plan(protocol: Protocol, found: Plan) -> Text {
     }
 
     out.add("#   {label} {describe(protocol, link)}\n")
+  }
+
+  if not dropped.is_empty() {
+    out.add("\n# Dropped, because the later write's checksum covers the earlier one:\n")
+  }
+
+  for link in dropped {
+    earlier = protocol.name(link.earlier)
+    out.add("#   {earlier} before {protocol.name(link.later)} (line {link.line})\n")
   }
 
   out
