@@ -1,5 +1,6 @@
 // A schedule, and its text.
-import ./protocol { EventId, Protocol }
+import ./protocol { EventId, EventKind, Protocol }
+import ./syntax { Mistake, Statement }
 
 // A round is the stretch between two flushes, numbered by how many flushes come before it. The disk
 // may reorder the writes in a round, so a schedule doesn't keep their order.
@@ -33,4 +34,52 @@ pub fn Schedule.format(self, protocol: Protocol) -> Text {
   }
 
   out
+}
+
+// A schedule that was read from text, and the line on which each event appears there.
+pub data HandWritten { schedule: Schedule, lines: List<u32> }
+
+// Reads a schedule, which has to have each of the protocol's events just once.
+pub fn HandWritten.parse(text: Str, protocol: Protocol) -> HandWritten {
+  var draft = Draft { places: List.filled(protocol.events.size, none) }
+  syntax.each_statement(text, statement => draft.add(statement, protocol))
+
+  var rounds = List<Round>(), lines = List<u32>()
+  for event, found in draft.places {
+    place = found else fail Mistake {
+      line: none,
+      message: "the schedule leaves out `{protocol.name(u32(event))}`",
+    }
+
+    rounds.push(place.round)
+    lines.push(place.line)
+  }
+
+  HandWritten { schedule: Schedule { rounds, flush_count: draft.flush_count }, lines }
+}
+
+type Place { round: Round, line: u32 }
+type Draft { places: List<Place?>, flush_count: Round = 0 }
+
+fn Draft.add(edit self, statement: Statement, protocol: Protocol) {
+  match statement.keyword {
+    "write" => @place(:write, statement, protocol)
+    "announce" => @place(:announcement, statement, protocol)
+    "flush" if statement.words.is_empty() => @flush_count += 1
+    "flush" => fail statement.mistake("a flush covers the whole disk, so it takes no names")
+    else =>
+      fail statement.mistake("expected write, flush or announce, but found `{statement.keyword}`")
+  }
+}
+
+fn Draft.place(edit self, kind: EventKind, statement: Statement, protocol: Protocol) {
+  if statement.words.is_empty() { fail statement.mistake("expected `{kind.keyword} NAME...`") }
+  for name in statement.words {
+    event = protocol.find(name, kind, statement)
+    if @places[event] is some(place) {
+      fail statement.mistake("`{name}` is already on line {place.line}")
+    }
+
+    @places[event] = Place { round: @flush_count, line: statement.line }
+  }
 }

@@ -1,0 +1,36 @@
+fn sample() -> Protocol { Protocol.parse("write a b c\nannounce ok after a") }
+
+test "an event's round is the number of flushes before it" {
+  text = "flush\nwrite b\nwrite a  # late\nflush\nflush\nannounce ok\nwrite c\nflush"
+  expect HandWritten.parse(text, sample()) == HandWritten {
+    schedule: Schedule { rounds: [1, 1, 3, 3], flush_count: 4 },
+    lines: [3, 2, 7, 6],
+  }
+}
+
+type EarlyRound = u32 where it <= 3
+
+test "a schedule reads back as it was printed" (rounds: [EarlyRound; 4]) {
+  schedule = Schedule { rounds: rounds.map(round => u32(round)), flush_count: 3 }
+  expect HandWritten.parse(schedule.format(sample()), sample()).schedule == schedule
+}
+
+table Slip    | text: Str            | line: u32? | message: Str {
+  keyword     | "sync"               | 1          | "expected write, flush or announce, but found `sync`"
+  named_flush | "flush a"            | 1          | "a flush covers the whole disk, so it takes no names"
+  no_names    | "announce"           | 1          | "expected `announce NAME...`"
+  unknown     | "write d"            | 1          | "`d` hasn't been declared"
+  wrong_kind  | "announce a"         | 1          | "`a` is a write, not an announcement"
+  repeated    | "write a\nwrite b a" | 2          | "`a` is already on line 1"
+  incomplete  | "write a b c"        | none       | "the schedule leaves out `ok`"
+}
+
+test "a mistake is reported with its line" {
+  slip = each(Slip.all)
+  _ = HandWritten.parse(slip.text, sample()) catch mistake {
+    expect mistake == Mistake { line: slip.line, message: slip.message }
+    return
+  }
+
+  panic("`{slip.text}` was accepted")
+}
