@@ -1,0 +1,49 @@
+// A simulated disk with a volatile write cache. The disk may move a cached write to the medium at
+// any time and in any order, and only a flush makes it move them all.
+import ./protocol { EventId }
+
+pub type State = unwritten | cached | durable
+
+// What became of a write when the power failed.
+pub table Fate | label: Str {
+  flushed      | "flushed"
+  landed       | "on disk, though not flushed"
+  lost         | "lost from the cache"
+  unwritten    | "not yet written"
+}
+
+// `cache` lists the cached writes, so that a flush needn't look at the rest.
+pub type SimulatedDisk { pub readonly states: List<State>, cache: List<EventId> }
+
+pub fn SimulatedDisk.new(event_count: Size) -> SimulatedDisk {
+  SimulatedDisk { states: List.filled(event_count, State.unwritten), cache: [] }
+}
+
+pub fn SimulatedDisk.write(edit self, write: EventId) {
+  @states[write] = :cached
+  @cache.push(write)
+}
+
+pub fn SimulatedDisk.flush(edit self) {
+  for write in @cache { @states[write] = :durable }
+  @cache.clear()
+}
+
+// Cuts the power when every cached write but `straggler` has reached the medium.
+pub fn SimulatedDisk.cut_power(self, straggler: EventId) -> List<Fate> {
+  List.filled_by(@states.size, write => match @states[write] {
+    :unwritten => Fate.unwritten
+    :cached => if write == straggler { Fate.lost } else { Fate.landed }
+    :durable => Fate.flushed
+  })
+}
+
+test "a power cut only loses a write that's still in the cache" {
+  var disk = SimulatedDisk(4)
+  disk.write(0)
+  disk.flush()
+  disk.write(1)
+  disk.write(2)
+  expect disk.cut_power(1) == [:flushed, :lost, :landed, :unwritten]
+  expect disk.cut_power(each(0, 3)) == [:flushed, :landed, :landed, :unwritten]
+}
