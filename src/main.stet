@@ -1,16 +1,15 @@
 // The command line, the files and the exit codes. No other module uses a port.
 import cli
 import io
-import ./checksums
-import ./dependencies { Dependencies }
-import ./planner
-import ./protocol { Link, Protocol }
-import ./report
+import ./commands { Answer }
+import ./protocol { Protocol }
+import ./schedule { HandWritten }
 import ./syntax { Mistake }
 
 // Places as few disk flushes as a commit protocol allows, and explains each one.
 type Command =
   | plan(protocol: cli.FileOrDash)  // print a schedule with the fewest flushes
+  | check(protocol: cli.FileOrDash, schedule: cli.FileOrDash)  // look for a losing crash
 
 Command is cli.Cli
 
@@ -20,8 +19,6 @@ table Exit    | code: u8 {
   bad_input   | 2
   lost_output | 3
 }
-
-type Answer { text: Text, exit: Exit }
 
 // Input that can't be read or understood.
 type BadInput { message: Text }
@@ -39,20 +36,18 @@ fn load<T: Owned>(file: cli.FileOrDash, parse: fn(Str) -> T fails Mistake) -> T 
   }
 }
 
-// Returns the dependency graph, and the orderings that checksums let it leave out.
-fn analyze(protocol: Protocol) -> (Dependencies, List<Link>) {
-  pruned = checksums.prune(protocol.events.size, protocol.links)
-  (Dependencies(protocol.events.size, pruned.kept), pruned.dropped)
-}
-
 fn run(command: Command) -> Answer {
-  :plan(file) = command
-  protocol = load(file, Protocol.parse)
-  (dependencies, dropped) = analyze(protocol) catch cycle {
-    return Answer { text: report.cycle(protocol, cycle), exit: :faulty }
-  }
+  match command {
+    :plan(protocol_file) => commands.plan(load(protocol_file, Protocol.parse))
+    :check(protocol_file, schedule_file) => {
+      if protocol_file.file() is none and schedule_file.file() is none {
+        fail BadInput { message: "only one of the two files can be standard input" }
+      }
 
-  Answer { text: report.plan(protocol, planner.plan(dependencies), dropped), exit: :sound }
+      protocol = load(protocol_file, Protocol.parse)
+      commands.check(protocol, load(schedule_file, text => HandWritten.parse(text, protocol)))
+    }
+  }
 }
 
 fn complain(exit: Exit, message: Str) -> u8 {
@@ -67,5 +62,5 @@ fn main() -> u8 {
     return complain(:lost_output, "the output is incomplete: {error}")
   }
 
-  answer.exit.code
+  if answer.is_faulty { Exit.faulty.code } else { Exit.sound.code }
 }

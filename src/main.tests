@@ -2,6 +2,8 @@
 import server/scenarios { CommandResult, run_command, write_file }
 
 const journal: [u8] = embed "../examples/journal.protocol"
+const faulty_journal: [u8] = embed "../examples/journal-faulty.schedule"
+const wal: [u8] = embed "../examples/wal.protocol"
 
 fn with_tool(scene: fn()) { scenarios.run(main, autostart: false, scene) }
 
@@ -15,6 +17,9 @@ test "input that can't be used is refused, with its place" with scenarios {
     expect run_command("plan typo") == refusal("typo:2: `b` hasn't been declared")
     expect run_command("plan absent") == refusal("absent: no such file or folder")
     expect run_command("plan -", input: [0xff]) == refusal("-: the text isn't UTF-8")
+    write_file("wal", wal)
+    expect run_command("check wal -") == refusal("-: the schedule leaves out `frame1`")
+    expect run_command("check - -") == refusal("only one of the two files can be standard input")
     expect run_command("plan").exit_code == 2
   })
 }
@@ -90,5 +95,70 @@ test "a checksum saves a flush, and still passes a dependency on" with scenarios
     """
   with_tool(() => {
     expect run_command("plan -", input: protocol) == CommandResult { stdout }
+  })
+}
+
+fn run_check(protocol: [u8], schedule: [u8]) -> CommandResult {
+  write_file("protocol", protocol)
+  run_command("check protocol -", input: schedule)
+}
+
+test "a missing flush gets a losing crash" with scenarios {
+  stdout = """
+    Unsafe. The protocol says:
+      descriptor must be durable before commit begins (line 4): replay must never see half a transaction
+
+    Suppose the power fails just after line 3 of the schedule:
+      on disk, though not flushed: data metadata commit
+      lost from the cache: descriptor
+      not yet written: checkpoint
+
+    Then commit is on the disk, but descriptor isn't.
+
+    """
+  with_tool(() => {
+    expect run_check(journal, faulty_journal) == CommandResult { exit_code: 1, stdout }
+  })
+}
+
+test "an early announcement gets a crash, traced through the checksums" with scenarios {
+  schedule = """
+    write frame2 commit
+    flush
+    write frame1
+    announce committed
+    flush
+    write page1 page2
+    flush
+    write log-reset
+    """
+  stdout = """
+    Unsafe. The protocol says:
+      commit must be durable before committed is announced (line 11)
+      commit holds a checksum of frame2, and doesn't count without it (line 6)
+      frame2 holds a checksum of frame1, and doesn't count without it (line 5)
+
+    Suppose the power fails just after line 4 of the schedule:
+      flushed: frame2 commit
+      lost from the cache: frame1
+      not yet written: page1 page2 log-reset
+      announced: committed
+
+    Then committed has been announced, but frame1 isn't on the disk.
+
+    """
+  with_tool(() => {
+    expect run_check(wal, schedule) == CommandResult { exit_code: 1, stdout }
+  })
+}
+
+test "a plan checks as safe, and a spare flush is pointed out" with scenarios {
+  with_tool(() => {
+    planned = run_command("plan -", input: wal).stdout
+    safe = "Safe: no crash can break a requirement."
+    expect run_check(wal, planned)
+      == CommandResult { stdout: "{safe} It has 2 flushes, the fewest possible.\n" }
+    expect run_check(wal, "{planned}flush")
+      == CommandResult { stdout: "{safe} It has 3 flushes, where 2 would do.\n" }
   })
 }

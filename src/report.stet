@@ -1,7 +1,10 @@
 // Puts the answers into words.
+import ./crashes { Crash }
 import ./dependencies { Cycle }
+import ./disk { Fate }
 import ./planner { Plan }
-import ./protocol { Link, Protocol }
+import ./protocol { EventId, EventKind, Link, Protocol }
+import ./schedule { HandWritten }
 
 // The explanations are comments, so that the whole report can be read back as a schedule.
 pub fn plan(protocol: Protocol, found: Plan, dropped: [Link]) -> Text {
@@ -37,6 +40,49 @@ pub fn cycle(protocol: Protocol, found: Cycle) -> Text {
   var out = "No schedule is possible, because these requirements form a cycle:\n"
   for link in found.links { out.add("  {describe(protocol, link)}\n") }
   out
+}
+
+pub fn safe(used: Int, fewest: Int) -> Text {
+  verdict = if used == fewest {
+    "the fewest possible"
+  } else {
+    "where {fewest.with_commas()} would do"
+  }
+
+  "Safe: no crash can break a requirement. It has {flushes(used)}, {verdict}.\n"
+}
+
+pub fn crash(protocol: Protocol, written: HandWritten, found: Crash) -> Text {
+  var out = "Unsafe. The protocol says:\n  {describe(protocol, found.broken)}\n"
+  for link in reverse found.checksums { out.add("  {describe(protocol, link)}\n") }
+
+  rounds = written.schedule.rounds
+  round = rounds[found.broken.later]
+  out.add("\nSuppose the power fails just after line {written.last_line(round)} of the schedule:\n")
+  for fate in Fate.all {
+    out.add(row(protocol, fate.label, :write, event => found.fates[event] == fate))
+  }
+
+  out.add(row(protocol, "announced", :announcement, event => rounds[event] <= round))
+
+  later = protocol.name(found.broken.later)
+  missing = protocol.name(found.missing)
+  out.add(match protocol.kind(found.broken.later) {
+    :write => "\nThen {later} is on the disk, but {missing} isn't.\n"
+    :announcement => "\nThen {later} has been announced, but {missing} isn't on the disk.\n"
+  })
+
+  out
+}
+
+// Lists the events of one kind that belong under a label, or returns nothing if none do.
+fn row(protocol: Protocol, label: Str, kind: EventKind, belongs: fn(EventId) -> Bool) -> Text {
+  var names = ""
+  for event in 0..u32(protocol.events.size) {
+    if protocol.kind(event) == kind and belongs(event) { names.add(" {protocol.name(event)}") }
+  }
+
+  if names.is_empty() { "" } else { "  {label}:{names}\n" }
 }
 
 fn flushes(count: Int) -> Text { count.with_noun("flush", "flushes") }

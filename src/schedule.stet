@@ -58,6 +58,16 @@ pub fn HandWritten.parse(text: Str, protocol: Protocol) -> HandWritten {
   HandWritten { schedule: Schedule { rounds, flush_count: draft.flush_count }, lines }
 }
 
+// Returns the line of the last event in a round, which mustn't be empty.
+pub fn HandWritten.last_line(self, round: Round) -> u32 {
+  var last: u32 = 0
+  for event, line in @lines {
+    if @schedule.rounds[event] == round { last = max(last, line) }
+  }
+
+  last
+}
+
 type Place { round: Round, line: u32 }
 type Draft { places: List<Place?>, flush_count: Round = 0 }
 
