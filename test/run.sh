@@ -18,6 +18,20 @@ expect_text() {
   grep -qF -- "$2" "$1" || { echo "expected '$2' in $1, but got: $(cat "$1")"; exit 1; }
 }
 
+printf 'write log commit\nneed log before commit\nannounce done after commit\n' > protocol
+expect_exit 0 "$PROGRAM" plan protocol
+expect_text out '2 flushes, the fewest possible'
+
+"$PROGRAM" plan protocol | expect_exit 0 "$PROGRAM" check protocol -
+expect_text out 'Safe'
+
+printf 'write log commit\nflush\nannounce done\n' > faulty
+expect_exit 1 "$PROGRAM" check protocol faulty
+expect_text out "Then commit is on the disk, but log isn't."
+
+expect_exit 3 sh -c '"$PROGRAM" plan protocol > /dev/full'
+expect_text err 'the output is incomplete'
+
 expect_exit 2 "$PROGRAM" plan missing
 expect_text err 'no such file or folder'
 

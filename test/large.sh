@@ -1,0 +1,62 @@
+#!/bin/sh
+# Runs the built program, $PROGRAM, on protocols of up to a million writes, in shapes that would
+# overflow a recursive search or make a careless one quadratic.
+set -eu
+size=1000000
+
+# Runs the program, and checks its exit code and the first line that it prints.
+expect() {
+  expected="$1 $2"
+  shift 2
+  code=0
+  "$PROGRAM" "$@" > out || code=$?
+  found="$code $(head -n 1 out)"
+  [ "$found" = "$expected" ] || { echo "$*: expected '$expected', but got '$found'"; exit 1; }
+}
+
+expect_count() {
+  found=$(grep -c -- "$2" out)
+  [ "$found" = "$1" ] || { echo "expected $1 lines with '$2', but got $found"; exit 1; }
+}
+
+# One long chain.
+awk -v n=$size 'BEGIN {
+  for (i = n; i >= 1; i--) print "write w" i
+  for (i = 2; i <= n; i++) print "need w" i - 1 " before w" i
+  print "announce ok after w" n
+}' > chain
+expect 0 '# 1,000,000 flushes, the fewest possible.' plan chain
+expect_count $size 'must be durable'
+mv out planned
+expect 0 'Safe: no crash can break a requirement. It has 1,000,000 flushes, the fewest possible.' \
+  check chain planned
+grep -vx 'flush  # 999999' planned > faulty
+expect 1 'Unsafe. The protocol says:' check chain faulty
+expect_count 1 "Then w1000000 is on the disk, but w999999 isn't"
+
+# The same chain, closed into a ring.
+{ cat chain; echo "need w$size before w1"; } > ring
+expect 1 'No schedule is possible, because these requirements form a cycle:' plan ring
+expect_count $size 'must be durable'
+
+# A log with chained checksums, whose frames all have to follow its header.
+awk -v n=$size 'BEGIN {
+  print "write f0"
+  for (i = 1; i <= n; i++) print "write f" i "\nchecksum f" i " covers f" i - 1 "\nneed f0 before f" i
+  print "announce ok after f" n
+}' > log
+expect 0 '# 1 flush, the fewest possible.' plan log
+expect_count $size 'f0 before'
+
+# Two chained logs that cover the same blocks. These checksums don't form trees, so they need sweeps.
+awk -v n=$((size / 30)) 'BEGIN {
+  print "write d0 a0 b0\nchecksum a0 covers d0\nchecksum b0 covers d0"
+  for (i = 1; i <= n; i++) {
+    print "write d" i " a" i " b" i
+    print "checksum a" i " covers d" i " a" i - 1 "\nneed d" i - 1 " before a" i
+    print "checksum b" i " covers d" i " b" i - 1 "\nneed d" i - 1 " before b" i
+  }
+  print "announce ok after a" n " b" n
+}' > mirrored
+expect 0 '# 1 flush, the fewest possible.' plan mirrored
+expect_count $((size / 30 * 2)) '^#   d[0-9]* before'
