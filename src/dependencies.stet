@@ -2,40 +2,97 @@
 // be answered in one pass.
 import graph { Graph }
 import ./protocol { EventId, Link }
+import ./rules { are_in_order, are_within, is_cycle }
 
-// Every link into an event comes before every link out of it.
 pub type Dependencies { pub readonly event_count: Size, pub readonly links: List<Link> }
+  claim are_within(@links, @event_count) and are_in_order(@links)
 
 // Each link leads to the next, and the last leads back to the first.
 pub data Cycle { links: List<Link> }
 
 // Puts the links in order, or fails with a Cycle if there's no such order.
 pub fn Dependencies.new(event_count: Size, take links: List<Link>) -> Dependencies {
-  order = prerequisites(event_count, links).reverse_toposort() catch cycle {
-    fail cycle_through(cycle.nodes, links)
+  claim if succeeds {
+    result.event_count == event_count and is_permutation(result.links, old links)
   }
 
-  var ranks = List.filled(event_count, u32(0))
-  for rank, event in order { ranks[event] = u32(rank) }
+  claim if fails Cycle(cycle) { is_cycle(cycle.links, old links) }
+
+  ranks = rank_events(event_count, links)
   links.sort_by_int(link => ranks[link.later])
   Dependencies { event_count, links }
 }
 
-// The graph in which each event points at the events that it depends on.
-fn prerequisites(event_count: Size, links: [Link]) -> Graph {
-  edges = links.map(link => (Int(link.later), Int(link.earlier)))
-  Graph.from_edges(event_count, edges) else panic("a protocol's links fit in a graph")
-}
-
-// Finds the links behind a cycle in which each event depends on the next.
-fn cycle_through(events: [EventId], links: [Link]) -> Cycle {
-  var hops = Map<(EventId, EventId), Link?>()
-  for at, later in reverse events { hops[(events[(at + 1) % events.size], later)] = none }
-  for link in reverse links {
-    if edit hops.get((link.earlier, link.later)) is some(hop) { hop = link }
+// Numbers the events so that every link leads upward.
+fn rank_events(event_count: Size, links: [Link]) -> List<u32> {
+  claim if succeeds {
+    result.size == event_count
+      and are_within(links, event_count)
+      and every link in links { result[link.earlier] < result[link.later] }
   }
 
-  ring = hops.map((_, link) => link else panic("each of the graph's edges comes from a link"))
+  claim if fails Cycle(cycle) { is_cycle(cycle.links, links) }
+
+  edges = links.map(link => (Int(link.later), Int(link.earlier)))
+  needs = Graph.from_edges(event_count, edges) else panic("a protocol's links fit in a graph")
+  order = needs.reverse_toposort() catch cycle { fail cycle_through(cycle.nodes.reversed(), links) }
+
+  prove every event in 0..event_count { order.has(u32(event)) }
+  ranks = first_positions(order)
+  prove every i in 0..links.size { needs.has_edge(edges[i].0, u32.wrap(edges[i].1)) }
+  prove are_within(links, event_count)
+  prove every link in links { needs.has_edge(link.later, link.earlier) }
+  prove every link in links { order[ranks[link.later]] == link.later }
+  prove every link in links {
+    any i in 0..Int(ranks[link.later]) { order[i] == link.earlier }
+  }
+
+  ranks
+}
+
+// Returns where each event first appears in `order`.
+fn first_positions(order: [EventId]) -> List<u32> {
+  proved require every event in 0..order.size {
+    any at in 0..order.size { order[at] == event }
+  }
+
+  claim result.size == order.size
+  claim every event, at in result { at < order.size and order[at] == event }
+  claim every at, event in order { result[event] <= at }
+
+  var positions = List.filled(order.size, u32(0))
+  for at, event in reverse order {
+    invariant every i in at..order.size {
+      order[i] < order.size and positions[order[i]] <= i and order[positions[order[i]]] == order[i]
+    }
+
+    positions[event] = u32(at)
+  }
+
+  positions
+}
+
+// Finds the links behind a cycle in which each event comes before the next. The graph library
+// doesn't prove its cycles, so this also checks that each hop is real.
+fn cycle_through(events: [EventId], links: [Link]) -> Cycle {
+  require not events.is_empty()
+  claim is_cycle(result.links, links)
+
+  hops = List.filled_by(events.size, at => {
+    (events[at], events[if at + 1 < events.size { at + 1 } else { 0 }])
+  })
+
+  wanted = Set.of(hops)
+  var found = Map<(EventId, EventId), Link>()
+  for link in reverse links {
+    invariant every hop, kept in found { hop == (kept.earlier, kept.later) and links.has(kept) }
+
+    if wanted.has((link.earlier, link.later)) { found[(link.earlier, link.later)] = link }
+  }
+
+  ring: List<Link> = hops.map(hop => found.get(hop) else panic("each edge comes from a link"))
+  prove every at in 0..ring.size { hops[at] == (ring[at].earlier, ring[at].later) }
+  prove is_cycle(ring, links)
 
   // Begin with the link that's stated first.
   start = ring.find_min_by(link => link.line) else panic("a cycle isn't empty")
