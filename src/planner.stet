@@ -1,23 +1,62 @@
 // Groups the events into the fewest rounds.
 import ./dependencies { Dependencies }
 import ./protocol { EventId, Link }
+import ./rules { is_chain, is_safe, keeps_links, ordering_count }
 import ./schedule { Round, Schedule }
 
 // `chain` is a longest chain of dependencies, with an ordering for each of the schedule's flushes.
 pub data Plan { schedule: Schedule, chain: List<Link> }
 
+// No safe schedule has fewer flushes than this.
+pub spec fn needs_at_least(links: [Link], flush_count: Int) -> Bool {
+  every other: Schedule {
+    if other.is_in_range() and is_safe(other.rounds, links) { flush_count <= other.flush_count }
+  }
+}
+
 pub fn plan(dependencies: Dependencies) -> Plan {
+  spec links = dependencies.links
+  claim result.schedule.rounds.size == dependencies.event_count and result.schedule.is_in_range()
+  claim keeps_links(result.schedule.rounds, links) and is_safe(result.schedule.rounds, links)
+  claim is_chain(result.chain, links)
+    and ordering_count(result.chain) == result.schedule.flush_count
+  claim needs_at_least(links, result.schedule.flush_count)
+
   placement = place(dependencies)
+  proof rules.completion_is_safe(placement.rounds, placement.rounds, links)
   last = placement.rounds.find_max_by(round => round)
     else return Plan { schedule: Schedule { rounds: [], flush_count: 0 }, chain: [] }
 
   chain = placement.chain_to(u32(last), dependencies.links)
   flush_count = placement.rounds[last]
+  prove every other: Schedule {
+    if other.is_in_range() and is_safe(other.rounds, links) { flush_count <= other.flush_count }
+  } by {
+    rules.chain_needs_flushes(chain, links, other.rounds, other.flush_count)
+  }
+
   Plan { schedule: Schedule { rounds: placement.rounds, flush_count }, chain }
 }
 
 // Each event's round and, unless that's 0, the position of the link that holds it back so far.
 type Placement { rounds: List<Round>, causes: List<u32> }
+
+// Whether each event after the first round has a cause among `links` that accounts for its round.
+spec fn are_explained(rounds: [Round], causes: [u32], links: [Link]) -> Bool {
+  causes.size == rounds.size and every event in 0..rounds.size {
+    if rounds[event] > 0 {
+      causes[event] < links.size
+        and links[causes[event]].later == event
+        and is_tight(links[causes[event]], rounds)
+    }
+  }
+}
+
+spec fn is_tight(link: Link, rounds: [Round]) -> Bool {
+  link.earlier < rounds.size
+    and link.later < rounds.size
+    and rounds[link.later] == rounds[link.earlier] + Int(link.kind == :ordering)
+}
 
 fn flushes_needed(link: Link) -> Round {
   match link.kind {
@@ -29,9 +68,16 @@ fn flushes_needed(link: Link) -> Round {
 // Puts each event in the earliest round that its links allow. A checksum is put no earlier than
 // what it covers, so that whatever waits for the checksum waits for those writes too.
 fn place(dependencies: Dependencies) -> Placement {
+  claim result.rounds.size == dependencies.event_count
+  claim keeps_links(result.rounds, dependencies.links)
+  claim are_explained(result.rounds, result.causes, dependencies.links)
+
   var rounds = List.filled(dependencies.event_count, u32(0))
   var causes = List.filled(dependencies.event_count, u32(0))
   for at, link in dependencies.links {
+    invariant keeps_links(rounds, dependencies.links[..at])
+    invariant are_explained(rounds, causes, dependencies.links[..at])
+
     earliest = rounds[link.earlier] + flushes_needed(link)
     if earliest > rounds[link.later] {
       rounds[link.later] = earliest
@@ -44,8 +90,14 @@ fn place(dependencies: Dependencies) -> Placement {
 
 // Returns the links that lead from the first round to this event.
 fn Placement.chain_to(self, last: EventId, links: [Link]) -> List<Link> {
+  proved require are_explained(@rounds, @causes, links), last < @rounds.size
+  claim is_chain(result, links) and ordering_count(result) == @rounds[last]
+
   var chain = List<Link>(), event = last
   while @rounds[event] > 0 {
+    invariant event < @rounds.size and ordering_count(chain) + @rounds[event] == @rounds[last]
+    invariant rules.leads_back(chain, links, last, event)
+
     cause = links[@causes[event]]
     chain.push(cause)
     event = cause.earlier

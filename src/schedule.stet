@@ -9,6 +9,10 @@ pub type Round = u32
 // `rounds` has each event's round.
 pub data Schedule { rounds: List<Round>, flush_count: Round }
 
+pub spec fn Schedule.is_in_range(self) -> Bool {
+  every round in @rounds { round <= @flush_count }
+}
+
 // Returns the events of each round.
 pub fn Schedule.groups(self) -> List<List<EventId>> {
   var groups = List.filled(Int(@flush_count) + 1, List<EventId>())
