@@ -1,7 +1,8 @@
 // Finds a crash in which a schedule breaks one of the protocol's orderings.
 import ./dependencies { Dependencies }
-import ./disk { Fate, SimulatedDisk }
+import ./disk { Fate, SimulatedDisk, State }
 import ./protocol { EventId, EventKind, Link }
+import ./rules { are_in_order, are_within, is_chain, is_safe }
 import ./schedule { Round, Schedule }
 
 pub data Crash {
@@ -11,19 +12,55 @@ pub data Crash {
   fates: List<Fate>,      // By event. An announcement is never written.
 }
 
+// A power cut keeps all that was flushed, may keep or lose what's cached, and invents nothing.
+pub spec fn Crash.is_possible(self, kinds: [EventKind], rounds: [Round]) -> Bool {
+  @fates.size == kinds.size
+    and rounds.size == kinds.size
+    and @broken.later < rounds.size
+    and every event, fate in @fates {
+      if kinds[event] == :announcement or rounds[event] > rounds[@broken.later] {
+        fate == :unwritten
+      } else if rounds[event] < rounds[@broken.later] {
+        fate == :flushed
+      } else {
+        fate is :landed | :lost
+      }
+    }
+}
+
+// An ordering's later event has happened, while a write that it waits for isn't on the disk.
+pub spec fn Crash.is_losing(self, kinds: [EventKind], links: [Link]) -> Bool {
+  chain = @checksums + [@broken]
+  @broken.kind == :ordering
+    and is_chain(chain, links)
+    and chain[0].earlier == @missing
+    and (every link in @checksums { link.kind == :checksum })
+    and @fates.get(@missing) is some(:lost | :unwritten)
+    and (kinds.get(@broken.later) is some(:announcement)
+      or @fates.get(@broken.later) is some(:landed))
+}
+
 // Returns a crash in the earliest round that has a losing one, or none if the schedule is safe.
 pub fn find(dependencies: Dependencies, kinds: [EventKind], schedule: Schedule) -> Crash? {
+  require kinds.size == dependencies.event_count, schedule.rounds.size == dependencies.event_count
+  claim if result is none { is_safe(schedule.rounds, dependencies.links) }
+  claim if result is some(crash) { crash.is_possible(kinds, schedule.rounds) }
+  claim if result is some(crash) { crash.is_losing(kinds, dependencies.links) }
+
   links = dependencies.links
   rounds = schedule.rounds
   completion = Completion(links, rounds)
-  broken = try links
-    .filter(
-      link => link.kind == :ordering and completion.rounds[link.earlier] >= rounds[link.later]
-    )
-    .min_by(link => (rounds[link.later], link.line))
+  unflushed = links.filter(link => {
+    link.kind == :ordering and completion.rounds[link.earlier] >= rounds[link.later]
+  })
+
+  broken = unflushed.min_by(link => (rounds[link.later], link.line)) else {
+    proof rules.completion_is_safe(rounds, completion.rounds, links)
+    return none
+  }
 
   round = rounds[broken.later]
-  (missing, checksums) = completion.unflushed_part(broken.earlier, round, links, rounds)
+  (missing, checksums) = completion.unflushed_part(broken, links, rounds)
   Crash { broken, missing, checksums, fates: run(schedule, kinds, round).cut_power(missing) }
 }
 
@@ -31,10 +68,35 @@ pub fn find(dependencies: Dependencies, kinds: [EventKind], schedule: Schedule) 
 // the write's own round, its cause is the position of the checksum link that delays it.
 type Completion { rounds: List<Round>, causes: List<u32> }
 
+// Whether each write that's completed late has a cause among `links` that accounts for it.
+spec fn are_explained(rounds: [Round], causes: [u32], links: [Link], issued: [Round]) -> Bool {
+  rounds.size == issued.size and causes.size == issued.size and every write in 0..issued.size {
+    rounds[write] == issued[write]
+      or (rounds[write] > issued[write]
+        and links.get(causes[write]) is some(cause)
+        and cause.kind == :checksum
+        and cause.later == write
+        and rounds.get(cause.earlier) == rounds[write])
+  }
+}
+
+spec fn follows_checksums(rounds: [Round], links: [Link]) -> Bool {
+  are_within(links, rounds.size) and every link in links {
+    if link.kind == :checksum { rounds[link.earlier] <= rounds[link.later] }
+  }
+}
+
 fn Completion.new(links: [Link], issued: [Round]) -> Completion {
+  proved require are_within(links, issued.size), are_in_order(links)
+  claim follows_checksums(result.rounds, links)
+  claim are_explained(result.rounds, result.causes, links, issued)
+
   var rounds = copy issued
   var causes = List.filled(issued.size, u32(0))
   for at, link in links {
+    invariant follows_checksums(rounds, links[..at])
+    invariant are_explained(rounds, causes, links[..at], issued)
+
     if link.kind == :checksum and rounds[link.earlier] > rounds[link.later] {
       rounds[link.later] = rounds[link.earlier]
       causes[link.later] = u32(at)
@@ -44,16 +106,31 @@ fn Completion.new(links: [Link], issued: [Round]) -> Completion {
   Completion { rounds, causes }
 }
 
-// Follows checksums down from `holder` to a write that isn't issued before `round`.
+// Follows checksums down from a broken ordering to a write that isn't flushed in time for it.
 fn Completion.unflushed_part(
   self,
-  holder: EventId,
-  round: Round,
+  broken: Link,
   links: [Link],
   issued: [Round],
 ) -> (EventId, List<Link>) {
-  var checksums = List<Link>(), write = holder
-  while issued[write] < round {
+  proved require are_within(links, issued.size), are_in_order(links), links.has(broken)
+  proved require are_explained(@rounds, @causes, links, issued)
+  proved require @rounds[broken.earlier] >= issued[broken.later]
+  claim result.0 < issued.size and issued[result.0] >= issued[broken.later]
+  claim result.0 != broken.later
+  claim is_chain(result.1 + [broken], links) and (result.1 + [broken])[0].earlier == result.0
+  claim every link in result.1 { link.kind == :checksum }
+
+  var checksums = List<Link>(), write = broken.earlier
+  spec broken_at = links.find(broken) else 0
+  spec var at = broken_at
+  while issued[write] < issued[broken.later] {
+    invariant 0 <= at <= broken_at and links[at].earlier == write
+    invariant @rounds[write] >= issued[broken.later]
+    invariant rules.leads_back(checksums, links, broken.earlier, write)
+    invariant every link in checksums { link.kind == :checksum }
+
+    spec at = Int(@causes[write])
     cause = links[@causes[write]]
     checksums.push(cause)
     write = cause.earlier
@@ -63,16 +140,61 @@ fn Completion.unflushed_part(
   (write, checksums)
 }
 
+spec fn state_in(round: Int, kind: EventKind, issued: Round) -> State {
+  if kind == :announcement or issued > round {
+    :unwritten
+  } else if issued == round {
+    :cached
+  } else {
+    :durable
+  }
+}
+
 // Runs the schedule on a new disk, and stops short of the flush that ends `last_round`.
 fn run(schedule: Schedule, kinds: [EventKind], last_round: Round) -> SimulatedDisk {
+  proved require schedule.rounds.size == kinds.size
+  claim result.states.size == kinds.size
+  claim every event, state in result.states {
+    state == state_in(last_round, kinds[event], schedule.rounds[event])
+  }
+
   var disk = SimulatedDisk(kinds.size)
   groups = schedule.groups()
   for round in 0..Int(last_round) + 1 {
-    if round > 0 { disk.flush() }
-    for event in groups[round] {
-      if kinds[event] == :write { disk.write(event) }
+    invariant disk.states.size == kinds.size
+    invariant every event, state in disk.states {
+      state == state_in(round - 1, kinds[event], schedule.rounds[event])
     }
+
+    if round > 0 { disk.flush() }
+    issue(edit disk, groups[round], kinds)
   }
 
   disk
+}
+
+fn issue(edit disk: SimulatedDisk, events: [EventId], kinds: [EventKind]) {
+  proved require disk.states.size == kinds.size
+  claim has_issued(disk.states, old disk.states, events, kinds)
+
+  for at, event in events {
+    invariant has_issued(disk.states, old disk.states, events[..at], kinds)
+
+    if kinds[event] == :write { disk.write(event) }
+  }
+}
+
+spec fn has_issued(
+  states: [State],
+  before: [State],
+  events: [EventId],
+  kinds: [EventKind],
+) -> Bool {
+  states.size == kinds.size and before.size == kinds.size and every event, state in states {
+    if kinds[event] == :write and (any member in events { member == event }) {
+      state == :cached
+    } else {
+      state == before[event]
+    }
+  }
 }

@@ -14,6 +14,12 @@ pub table Fate | label: Str {
 
 // `cache` lists the cached writes, so that a flush needn't look at the rest.
 pub type SimulatedDisk { pub readonly states: List<State>, cache: List<EventId> }
+  claim every write, state in @states {
+    if state == :cached {
+      any entry in @cache { entry == write }
+    }
+  }
+  claim every write in @cache { write < @states.size and @states[write] == :cached }
 
 pub fn SimulatedDisk.new(event_count: Size) -> SimulatedDisk {
   SimulatedDisk { states: List.filled(event_count, State.unwritten), cache: [] }
@@ -25,6 +31,11 @@ pub fn SimulatedDisk.write(edit self, write: EventId) {
 }
 
 pub fn SimulatedDisk.flush(edit self) {
+  claim @states.size == (old @states).size
+  claim every write, state in old @states {
+    @states[write] == if state == :cached { State.durable } else { state }
+  }
+
   for write in @cache { @states[write] = :durable }
   @cache.clear()
 }

@@ -15,8 +15,28 @@ pub spec fn Schedule.is_in_range(self) -> Bool {
 
 // Returns the events of each round.
 pub fn Schedule.groups(self) -> List<List<EventId>> {
+  claim result.size == @flush_count + 1
+  claim every event, round in @rounds {
+    round < result.size and any member in result[round] { member == event }
+  }
+
+  claim every round, group in result {
+    every event in group { event < @rounds.size and @rounds[event] == round }
+  }
+
   var groups = List.filled(Int(@flush_count) + 1, List<EventId>())
-  for event, round in @rounds { groups[round].push(u32(event)) }
+  for event, round in @rounds {
+    invariant every done in 0..event {
+      @rounds[done] < groups.size and any member in groups[@rounds[done]] { member == done }
+    }
+
+    invariant every at, group in groups {
+      every member in group { member < @rounds.size and @rounds[member] == at }
+    }
+
+    groups[round].push(u32(event))
+  }
+
   groups
 }
 
