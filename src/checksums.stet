@@ -4,31 +4,48 @@
 // That's a question of reachability for each ordering, and a search for each would take quadratic
 // time on a log whose checksums are chained. So an index answers in constant time wherever the
 // checksums form trees, and the questions that it leaves open are answered 64 holders at a time.
-import ./dependencies { Dependencies }
+import ./dependencies { Cycle, Dependencies }
 import ./protocol { EventId, Link }
+import ./rules { is_cycle }
 
 // Both lists keep the description's order.
 pub data Pruned { kept: List<Link>, dropped: List<Link> }
 
+// No link is lost or made up, and no checksum is dropped.
+pub spec fn Pruned.accounts_for(self, links: [Link]) -> Bool {
+  (every link in links { @kept.has(link) or @dropped.has(link) })
+    and (every link in @kept { links.has(link) })
+    and every link in @dropped { links.has(link) and link.kind == :ordering }
+}
+
 // Fails with a Cycle if checksums cover each other.
 pub fn prune(event_count: Size, links: [Link]) -> Pruned {
+  claim if succeeds { result.accounts_for(links) }
+  claim if fails Cycle(cycle) { is_cycle(cycle.links, links) }
+
   checksums = Dependencies(event_count, links.filter(link => link.kind == :checksum))
   index = Index(checksums)
-  var is_dropped = List.filled(links.size, false), open = List<Question>()
+  var is_covered = List.filled(links.size, false), open = List<Question>()
   for at, link in links {
     if link.kind == :checksum { continue }
     match index.covers(link.later, link.earlier) {
-      :yes => is_dropped[at] = true
+      :yes => is_covered[at] = true
       :no => {}
       :maybe => open.push(Question { holder: link.later, write: link.earlier, link_at: at })
     }
   }
 
-  for question in answered_yes(checksums, open) { is_dropped[question.link_at] = true }
+  for question in answered_yes(checksums, open) { is_covered[question.link_at] = true }
 
   var pruned = Pruned { kept: [], dropped: [] }
   for at, link in links {
-    if is_dropped[at] { pruned.dropped.push(link) } else { pruned.kept.push(link) }
+    invariant pruned.accounts_for(links[..at])
+
+    if link.kind == :ordering and is_covered[at] {
+      pruned.dropped.push(link)
+    } else {
+      pruned.kept.push(link)
+    }
   }
 
   pruned

@@ -1,10 +1,11 @@
 // The two commands, from parsed input to a finished answer.
 import ./checksums
 import ./crashes
-import ./dependencies { Dependencies }
+import ./dependencies { Cycle, Dependencies }
 import ./planner
 import ./protocol { Link, Protocol }
 import ./report
+import ./rules { is_cycle }
 import ./schedule { HandWritten }
 
 // An answer is faulty if it reports a cycle or a losing crash.
@@ -33,6 +34,16 @@ pub fn check(protocol: Protocol, written: HandWritten) -> Answer {
 
 // Returns the dependency graph, and the orderings that checksums let it leave out.
 fn analyze(protocol: Protocol) -> (Dependencies, List<Link>) {
+  claim if succeeds {
+    every link in protocol.links { result.0.links.has(link) or result.1.has(link) }
+  }
+
+  claim if succeeds {
+    every link in result.0.links { protocol.links.has(link) }
+  }
+
+  claim if fails Cycle(cycle) { is_cycle(cycle.links, protocol.links) }
+
   pruned = checksums.prune(protocol.events.size, protocol.links)
   (Dependencies(protocol.events.size, pruned.kept), pruned.dropped)
 }
