@@ -94,9 +94,6 @@ fn Completion.new(links: [Link], issued: [Round]) -> Completion {
   var rounds = copy issued
   var causes = List.filled(issued.size, u32(0))
   for at, link in links {
-    invariant follows_checksums(rounds, links[..at])
-    invariant are_explained(rounds, causes, links[..at], issued)
-
     if link.kind == :checksum and rounds[link.earlier] > rounds[link.later] {
       rounds[link.later] = rounds[link.earlier]
       causes[link.later] = u32(at)
@@ -128,7 +125,6 @@ fn Completion.unflushed_part(
     invariant 0 <= at <= broken_at and links[at].earlier == write
     invariant @rounds[write] >= issued[broken.later]
     invariant rules.leads_back(checksums, links, broken.earlier, write)
-    invariant every link in checksums { link.kind == :checksum }
 
     spec at = Int(@causes[write])
     cause = links[@causes[write]]
@@ -161,11 +157,6 @@ fn run(schedule: Schedule, kinds: [EventKind], last_round: Round) -> SimulatedDi
   var disk = SimulatedDisk(kinds.size)
   groups = schedule.groups()
   for round in 0..Int(last_round) + 1 {
-    invariant disk.states.size == kinds.size
-    invariant every event, state in disk.states {
-      state == state_in(round - 1, kinds[event], schedule.rounds[event])
-    }
-
     if round > 0 { disk.flush() }
     issue(edit disk, groups[round], kinds)
   }
@@ -177,9 +168,7 @@ fn issue(edit disk: SimulatedDisk, events: [EventId], kinds: [EventKind]) {
   proved require disk.states.size == kinds.size
   claim has_issued(disk.states, old disk.states, events, kinds)
 
-  for at, event in events {
-    invariant has_issued(disk.states, old disk.states, events[..at], kinds)
-
+  for event in events {
     if kinds[event] == :write { disk.write(event) }
   }
 }

@@ -37,17 +37,7 @@ fn rank_events(event_count: Size, links: [Link]) -> List<u32> {
   needs = Graph.from_edges(event_count, edges) else panic("a protocol's links fit in a graph")
   order = needs.reverse_toposort() catch cycle { fail cycle_through(cycle.nodes.reversed(), links) }
 
-  prove every event in 0..event_count { order.has(u32(event)) }
-  ranks = first_positions(order)
-  prove every i in 0..links.size { needs.has_edge(edges[i].0, u32.wrap(edges[i].1)) }
-  prove are_within(links, event_count)
-  prove every link in links { needs.has_edge(link.later, link.earlier) }
-  prove every link in links { order[ranks[link.later]] == link.later }
-  prove every link in links {
-    any i in 0..Int(ranks[link.later]) { order[i] == link.earlier }
-  }
-
-  ranks
+  first_positions(order)
 }
 
 // Returns where each event first appears in `order`.

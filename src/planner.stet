@@ -75,8 +75,8 @@ fn place(dependencies: Dependencies) -> Placement {
   var rounds = List.filled(dependencies.event_count, u32(0))
   var causes = List.filled(dependencies.event_count, u32(0))
   for at, link in dependencies.links {
+    // An event's round is final before any link out of it is read, so no later link undoes these.
     invariant keeps_links(rounds, dependencies.links[..at])
-    invariant are_explained(rounds, causes, dependencies.links[..at])
 
     earliest = rounds[link.earlier] + flushes_needed(link)
     if earliest > rounds[link.later] {

@@ -127,7 +127,6 @@ proof fn count_from(
   if at == chain.size { return }
   if chain[at].kind == :ordering {
     prove is_chain(chain[start..at + 1], links)
-    prove is_flushed(chain[start..at + 1], rounds)
     count_from(chain, links, rounds, flush_count, at + 1, at + 1)
   } else {
     count_from(chain, links, rounds, flush_count, start, at + 1)

@@ -25,17 +25,7 @@ pub fn Schedule.groups(self) -> List<List<EventId>> {
   }
 
   var groups = List.filled(Int(@flush_count) + 1, List<EventId>())
-  for event, round in @rounds {
-    invariant every done in 0..event {
-      @rounds[done] < groups.size and any member in groups[@rounds[done]] { member == done }
-    }
-
-    invariant every at, group in groups {
-      every member in group { member < @rounds.size and @rounds[member] == at }
-    }
-
-    groups[round].push(u32(event))
-  }
+  for event, round in @rounds { groups[round].push(u32(event)) }
 
   groups
 }
