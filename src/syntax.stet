@@ -5,6 +5,8 @@
 // graph can hold, and keeps line numbers within a u32.
 pub const max_input_bytes = 1 << 31
 
+const byte_order_mark = "\u{feff}"
+
 pub data Statement { line: u32, keyword: Str, words: [Str], remark: Str }
 pub data Mistake { line: u32?, message: Text }
 
@@ -12,10 +14,10 @@ pub fn Statement.mistake(self, message: Str) -> Mistake { Mistake { line: @line,
 
 // Calls `handle` for each line that has a statement.
 pub fn each_statement(text: Str, handle: fn(Statement) fails Mistake) {
-  var words = List<Str>()
-  for index, whole_line in text.lines() {
-    line = u32(index + 1)
-    (code, _) = whole_line.cut('#')
+  var words = List<Str>(), line: u32 = 0
+  for whole_line in text.trim_prefix(byte_order_mark).split('\n') {
+    line += 1
+    (code, _) = whole_line.trim_suffix("\r").cut('#')
     if not is_printable(code) {
       fail Mistake { line, message: "there's a control character" }
     }
