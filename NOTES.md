@@ -14,3 +14,12 @@
 6. My schedule is called safe only if no crash can break a requirement.
 
 ## Other rules
+- A plan puts each write and announcement in its earliest round, except that a checksum never goes ahead of what it covers. A hand-written schedule may put it ahead.
+- Within a round, announcements are printed first, and then the writes in the order they were declared.
+- Where several chains are longest, or there are several cycles, one is shown. A cycle may not be the shortest, and begins with its earliest line.
+- A write's checksum of itself is accepted and changes nothing. A write that needs itself is a cycle.
+- "X before C" stays if C doesn't cover X, even when X also comes before something that C covers.
+- A name is any word without a comma, colon or `#`, other than `before`, `after`, `covers` and `flush`. A block that's written twice needs two names.
+- Input has to be UTF-8, with no control characters but tabs outside its comments. Only the first mistake is reported.
+- A schedule that leaves out or repeats a write or an announcement is refused as bad input, and gets no crash.
+- The crash that's shown comes at the end of the earliest round that can lose, breaks the earliest line that it can, and loses at most one cached write.

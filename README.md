@@ -1,2 +1,79 @@
 # Where the Flushes Go
-`flushes` reads a commit protocol's writes and ordering needs, places as few disk flushes as possible, and explains why each one remains.
+`flushes` reads a commit protocol's writes and ordering needs, places as few disk flushes as possible, and explains why each one remains. Given a faulty hand-written schedule, it shows a crash that loses.
+
+    stet build -o tmp/flushes
+
+## Describe a protocol
+| Statement | Meaning |
+|-|-|
+| `write A B ...` | Declares writes, before any other line uses them. Their order means nothing. |
+| `need A B ... before C` | A and B must be durable before C begins. |
+| `checksum C covers A B ...` | C holds a checksum of A and B, and recovery ignores C unless it accepts both. So C needn't wait for them, or for what they cover, but whatever waits for C does. |
+| `announce NAME after A B ...` | Success is announced only once A and B are durable. There can be several announcements. |
+
+A statement can end with `: a reason`, which the explanations quote. `#` begins a comment. This is examples/wal.protocol:
+
+    # One transaction in a write-ahead log, whose checksums are chained.
+    write frame1 frame2 commit page1 page2 log-reset
+
+    need frame1 frame2 before commit: replay must never see half a transaction
+    checksum frame2 covers frame1
+    checksum commit covers frame2
+
+    need commit before page1: the log repairs a torn page
+    need commit before page2: the log repairs a torn page
+    need page1 page2 before log-reset: the log is the only good copy
+    announce committed after commit
+
+## Plan it
+    $ tmp/flushes plan examples/wal.protocol
+    # 2 flushes, the fewest possible.
+    write frame1 frame2 commit
+    flush  # 1
+    announce committed
+    write page1 page2
+    flush  # 2
+    write log-reset
+
+    # Why each flush remains. These form one chain, so no two can share a flush:
+    #   flush 1: commit must be durable before page1 begins (line 8): the log repairs a torn page
+    #   flush 2: page1 must be durable before log-reset begins (line 10): the log is the only good copy
+
+    # Dropped, because the later write's checksum covers the earlier one:
+    #   frame1 before commit (line 4)
+    #   frame2 before commit (line 4)
+
+Circular requirements get a cycle in place of a schedule.
+
+## Check a schedule
+A schedule has `write`, `flush` and `announce` lines, so a printed plan is one too. In examples/journal-faulty.schedule, the flush before the commit block is missing:
+
+    $ tmp/flushes check examples/journal.protocol examples/journal-faulty.schedule
+    Unsafe. The protocol says:
+      descriptor must be durable before commit begins (line 4): replay must never see half a transaction
+
+    Suppose the power fails just after line 3 of the schedule:
+      on disk, though not flushed: data metadata commit
+      lost from the cache: descriptor
+      not yet written: checkpoint
+
+    Then commit is on the disk, but descriptor isn't.
+
+The simulated disk caches each write, and may store cached writes at any time and in any order. A flush stores them all, and a power cut loses those that are left. For a safe schedule, `check` says whether fewer flushes would do.
+
+Either file can be `-`, for standard input. The exit code is 0 for a plan or a safe schedule, 1 for a cycle or a losing crash, 2 for input that can't be used, and 3 if output was lost.
+
+## What's proved
+The proofs are about the requirements that remain once checksums have dropped theirs, and about the answers before they're put into words. Their terms are in src/rules.stet.
+- In a plan, every ordering has a flush between its two ends. So has each write that the earlier end's checksum covers.
+- The chain of reasons is made of the protocol's own requirements, each leading to the next, with one ordering for each flush. No safe schedule has fewer flushes.
+- A crash example keeps every flushed write and has none that wasn't yet issued. In it, a write is on the disk or success is announced, while a write that it waits for is missing.
+- If no crash is found, every ordering has its flush, as in a plan.
+- Each requirement is either kept or listed as dropped.
+
+**Checked on every call:** each step of a reported cycle is one of the protocol's requirements, and the last leads back to the first.
+
+**Only tested:** that checksums drop exactly the right orderings, the parsing, the printing, and that the program ends without a panic. On small random protocols, the printed answers are read back and judged by a model that tries every crash, torn writes included, and every shorter schedule.
+
+## Speed
+A chain of a million writes takes about 0.3 s and 200 MB to plan, and 0.5 s to check. Time grows about in step with the input, unless several checksums cover the same writes and orderings reach those writes through further checksums. That case is quadratic, and two such logs with a million writes in all take about 5 s. Each file can be up to 2 GiB.
