@@ -73,7 +73,7 @@ The proofs are about the requirements that remain once checksums have dropped th
 
 **Checked on every call:** each step of a reported cycle is one of the protocol's requirements, and the last leads back to the first.
 
-**Only tested:** that checksums drop exactly the right orderings, the parsing, the printing, and that the program ends without a panic. On small random protocols, the printed answers are read back and judged by a model that tries every crash, torn writes included, and every shorter schedule.
+**Only tested:** that checksums drop exactly the right orderings, the parsing, the printing, how the commands join those steps, and that the program ends without a panic. On small random protocols, the printed answers are read back and judged by a model that tries every crash, torn writes included, and every shorter schedule.
 
 ## Speed
-A chain of a million writes takes about 0.3 s and 200 MB to plan, and 0.5 s to check. Time grows about in step with the input, unless several checksums cover the same writes and orderings reach those writes through further checksums. That case is quadratic, and two such logs with a million writes in all take about 5 s. Each file can be up to 2 GiB.
+A chain of a million writes takes about 0.3 s and 200 MB to plan, and 0.5 s to check. The work is linear unless several checksums cover the same writes. Then it can be quadratic: two chained logs over the same blocks, with a million writes in all, take about 5 s. Each file can be up to 2 GiB.
