@@ -3,23 +3,23 @@ import random { Rng }
 import tasks
 import ./model { Aftermath, Model, Rule }
 
-fn sentence(rule: Rule) -> Text {
+fn sentence(world: Model, rule: Rule) -> Text {
   text = if rule.is_checksum {
     "{rule.later} holds a checksum of {rule.earlier}, and doesn't count without it"
-  } else if rule.later == model.announcement {
+  } else if world.announcements.has(rule.later) {
     "{rule.earlier} must be durable before {rule.later} is announced"
   } else {
     "{rule.earlier} must be durable before {rule.later} begins"
   }
 
-  "{text} (line {rule.line})"
+  "{text} (line {rule.line}){rule.remark}"
 }
 
 // The rules that an answer cites, in order. Each has to be one of the model's.
 fn cited(world: Model, answer: Answer) -> List<Rule> {
   lines = answer.text.lines().filter(line => line.contains(" must ") or line.contains(" holds "))
   lines.map(line => {
-    world.rules.first_where(rule => line.ends_with(sentence(rule)))
+    world.rules.first_where(rule => line.ends_with(" {sentence(world, rule)}"))
       else panic("no rule says {line}")
   })
 }
@@ -41,22 +41,29 @@ fn printed_steps(answer: Answer) -> List<Text> {
 
 test "a plan is safe, shortest and explained, or else there's a real cycle" (seed: u64) {
   var rng = random.new(seed)
-  world = Model.random(edit rng)
+  for _ in 0..10 { expect_right_plan(Model.random(edit rng)) }
+}
+
+fn expect_right_plan(world: Model) {
   answer = plan(Protocol.parse(world.description()))
   chain = cited(world, answer)
   expect is_connected(chain)
   expect answer.is_faulty == world.is_circular()
   if answer.is_faulty {
     expect chain[chain.size - 1].later == chain[0].earlier
+    expect chain.all(rule => rule.line >= chain[0].line)
     return
   }
 
   steps = printed_steps(answer)
   flushes = steps.count(step => step == "flush")
-  expect steps.filter(step => step != "flush").sorted() == ["a", "b", "c", "d", "ok"]
+  expect steps.filter(step => step != "flush").sorted() == world.events().sorted()
   expect answer.text.starts_with("# {flushes} flush")
   expect world.is_safe(steps)
-  expect world.can_finish([], flushes) and not world.can_finish([], flushes - 1)
+  expect flushes == world.fewest_flushes()
+  expect listed(answer, "flush  #") == List.filled_by(flushes, at => "{at + 1}")
+  expect answer.text.lines().filter_map(line => line.strip_prefix("#   flush ")?.cut(':').0)
+    == listed(answer, "flush  #").map(number => number[..])
 
   needless =
     world.rules.filter(rule => not rule.is_checksum and world.covers(rule.later, rule.earlier))
@@ -65,64 +72,91 @@ test "a plan is safe, shortest and explained, or else there's a real cycle" (see
     == needless.map(rule => "#   {rule.earlier} before {rule.later} (line {rule.line})\n").join("")
 }
 
-// Half of these are near misses: a planned schedule, with one step moved.
-fn random_steps(protocol: Protocol, edit rng: Rng) -> List<Text> {
+// Half of these are near misses: a planned schedule with up to two spare flushes and one step
+// moved.
+fn random_steps(world: Model, protocol: Protocol, edit rng: Rng) -> List<Text> {
   planned = plan(protocol)
   if not planned.is_faulty and rng.chance(0.5) {
     var steps = printed_steps(planned)
+    for _ in 0..rng.below(3) { steps.insert(rng.between(0, steps.size), "flush") }
+    if steps.is_empty() { return steps }
+
     moved = steps.remove(rng.below(steps.size))
     steps.insert(rng.between(0, steps.size), moved)
     return steps
   }
 
-  var shuffled = model.writes + [model.announcement]
-  shuffled.grow_by(rng.below(7), "flush")
+  var shuffled = world.events()
+  shuffled.grow_by(rng.below(shuffled.size + 3), "flush")
   rng.shuffle(edit shuffled)
   shuffled
 }
 
-table statement(step: Str) -> Text {
-  "flush" => "flush"
-  "ok"    => "announce ok"
-  else    => "write {step}"
+fn statement(world: Model, step: Text) -> Text {
+  if step == "flush" { return "flush" }
+  if world.announcements.has(step) { "announce {step}" } else { "write {step}" }
 }
 
-test "a schedule gets a crash just if one can lose, and that crash can happen" (seed: u64) {
+test "a schedule gets a crash that can happen and lose, or else its count of flushes" (seed: u64) {
   var rng = random.new(seed)
-  world = Model.random(edit rng)
+  for _ in 0..5 { expect_right_checks(Model.random(edit rng), edit rng) }
+}
+
+fn expect_right_checks(world: Model, edit rng: Rng) {
   protocol = Protocol.parse(world.description())
+  fewest = if world.is_circular() { none } else { world.fewest_flushes() }
   for _ in 0..10 {
-    steps = random_steps(protocol, edit rng)
-    text = steps.map(step => statement(step)).join("\n")
+    steps = random_steps(world, protocol, edit rng)
+    text = steps.map(step => statement(world, step)).join("\n")
     answer = check(protocol, HandWritten.parse(text, protocol))
-    if world.is_circular() {
-      expect answer == plan(protocol)
-    } else {
-      expect answer.is_faulty == not world.is_safe(steps)
-      if answer.is_faulty { expect_losing_crash(world, steps, answer) }
+    match fewest {
+      none => expect answer == plan(protocol)
+      some(count) if world.is_safe(steps) => expect answer == safe_verdict(steps, count)
+      some(_) => expect_losing_crash(world, steps, answer)
     }
   }
 }
 
+fn safe_verdict(steps: [Text], fewest: Int) -> Answer {
+  used = steps.count(step => step == "flush")
+  noun = if used == 1 { "flush" } else { "flushes" }
+  advice = if used > fewest { "where {fewest} would do" } else { "the fewest possible" }
+  Answer { text: "Safe: no crash can break a requirement. It has {used} {noun}, {advice}.\n" }
+}
+
 fn expect_losing_crash(world: Model, steps: [Text], answer: Answer) {
+  expect answer.is_faulty
   line = listed(answer, "Suppose the power fails just after line")[0].to_int() else panic("no line")
   done = steps[..line]
   whole = listed(answer, "flushed:")
     + listed(answer, "on disk, though not flushed:")
     + listed(answer, "announced:")
   aftermath = Aftermath { whole: whole.sorted() }
-  expect model.aftermaths(done).has(aftermath)
+  expect world.aftermaths(done).has(aftermath)
 
   flushed = done[..done.find_last_where(step => step == "flush") else 0]
-  expect listed(answer, "flushed:") == model.writes.filter(write => flushed.has(write))
-  expect listed(answer, "not yet written:") == model.writes.filter(write => not done.has(write))
+  expect listed(answer, "flushed:") == world.writes.filter(write => flushed.has(write))
+  expect listed(answer, "not yet written:") == world.writes.filter(write => not done.has(write))
   expect listed(answer, "lost from the cache:")
-    == model.writes.filter(write => done.has(write) and not whole.has(write))
+    == world.writes.filter(write => done.has(write) and not whole.has(write))
 
   reasons = cited(world, answer)
   expect world.is_broken(reasons[0], aftermath) and is_connected(reasons.reversed())
   missing = reasons[reasons.size - 1].earlier
-  expect not whole.has(missing) and answer.text.contains(", but {missing} isn't")
+  later = reasons[0].later
+  expect whole.has(later) and not whole.has(missing)
+  expect answer.text.ends_with(
+    if world.announcements.has(later) {
+      "Then {later} has been announced, but {missing} isn't on the disk.\n"
+    } else {
+      "Then {later} is on the disk, but {missing} isn't.\n"
+    }
+  )
+
+  // It's the first crash that can lose, and the simplest.
+  expect world.is_safe(flushed) and (line == steps.size or steps[line] == "flush")
+  expect world.at_risk(done).all(rule => rule.line >= reasons[0].line)
+  expect listed(answer, "lost from the cache:").all(write => write == missing)
 }
 
 const wal: [u8] = embed "../examples/wal.protocol"

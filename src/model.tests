@@ -2,56 +2,95 @@
 // longest chains, and calls none of the program's code.
 import random { Rng }
 
-pub const writes: List<Text> = ["a", "b", "c", "d"]
-pub const announcement = "ok"
+const write_names: List<Text> = ["a", "b", "c", "d", "e", "f"]
+const announcement_names: List<Text> = ["ok", "done", "acked"]
 
-pub data Rule { earlier: Text, later: Text, is_checksum: Bool, line: Int }
-pub data Model { rules: List<Rule> }
+pub data Rule { earlier: Text, later: Text, is_checksum: Bool, line: Int, remark: Text }
 
-// Three in four of these have no cycle by construction, and the rest may have one.
+// The names are in the order that `lines` declares them.
+pub data Model {
+  writes: List<Text> = [],
+  announcements: List<Text> = [],
+  rules: List<Rule> = [],
+  lines: List<Text> = [],
+}
+
+// A protocol has up to six writes and three announcements, and its statements come in any order.
+// Three in four have no cycle by construction, and the rest may have one.
 pub fn Model.random(edit rng: Rng) -> Model {
-  var names = copy writes
+  var names = rng.sample(write_names, rng.between(0, write_names.size))
   rng.shuffle(edit names)
+  var world = Model {}
+  if names.is_empty() { return world }
+
+  var keywords = List.filled(rng.between(0, announcement_names.size), "announce")
+  checksum_share = rng.float()
+  for _ in 0..rng.below(3 * names.size) {
+    keywords.push(if rng.chance(checksum_share) { "checksum" } else { "need" })
+  }
+
+  rng.shuffle(edit keywords)
   is_wild = rng.chance(0.25)
+  world.declare(write_names.filter(name => names.has(name) and rng.chance(0.5)))
+  for keyword in keywords {
+    at = rng.below(names.size)
+    pool = if is_wild or keyword == "announce" { names[..] } else { names[..at] }
+    if pool.is_empty() { continue }
 
-  var rules = List<Rule>()
-  count = rng.below(9)
-  for at in 0..count {
-    first = rng.below(if is_wild { 4 } else { 3 })
-    second = if is_wild { rng.below(4) } else { rng.between(first + 1, 3) }
-    is_checksum = first != second and rng.chance(0.35)
-    rules.push(Rule { earlier: names[first], later: names[second], is_checksum, line: at + 2 })
-  }
-
-  for earlier in rng.sample(names, rng.between(1, 2)) {
-    rules.push(Rule { earlier, later: announcement, is_checksum: false, line: count + 2 })
-  }
-
-  Model { rules }
-}
-
-pub fn Model.description(self) -> Text {
-  var text = "write {writes.join(" ")}\n", awaited = ""
-  for rule in @rules {
-    if rule.later == announcement {
-      awaited.add(" {rule.earlier}")
-    } else if rule.is_checksum {
-      text.add("checksum {rule.later} covers {rule.earlier}\n")
+    earlier = rng.sample(pool, min(rng.between(1, 2), pool.size))
+    later = if keyword == "announce" {
+      announcement_names[world.announcements.size]
     } else {
-      text.add("need {rule.earlier} before {rule.later}\n")
+      names[at]
     }
+
+    world.state(
+      keyword,
+      earlier,
+      later,
+      if rng.chance(0.3) { ": why {world.lines.size}" } else { "" },
+    )
   }
 
-  "{text}announce {announcement} after{awaited}\n"
+  world.declare(names)
+  world
 }
 
-fn leads_to(rules: [Rule], from: Str, to: Str, hops_left: Int = 4) -> Bool {
+// Declares those of these writes that are new, on a line that's blank if none are.
+fn Model.declare(edit self, names: [Text]) {
+  size_before = @writes.size
+  for name in names { @writes.push_unique(name) }
+  @lines.push(
+    if @writes.size == size_before { "" } else { "write {@writes[size_before..].join(" ")}" }
+  )
+}
+
+fn Model.state(edit self, keyword: Str, writes: [Text], later: Str, remark: Str) {
+  @declare(writes)
+  if keyword == "announce" { @announcements.push(later) } else { @declare([later]) }
+  @lines.push(match keyword {
+    "need" => "need {writes.join(" ")} before {later}{remark}"
+    "checksum" => "checksum {later} covers {writes.join(" ")}{remark}"
+    else => "announce {later} after {writes.join(" ")}{remark}"
+  })
+
+  is_checksum = keyword == "checksum"
+  for earlier in writes {
+    if is_checksum and earlier == later { continue }
+    @rules.push(Rule { earlier, later, is_checksum, line: @lines.size, remark })
+  }
+}
+
+pub fn Model.description(self) -> Text { @lines.join("\n") }
+pub fn Model.events(self) -> List<Text> { @writes + @announcements }
+
+fn leads_to(rules: [Rule], from: Str, to: Str, hops_left: Int = write_names.size) -> Bool {
   hops_left > 0 and rules.any(rule => {
     rule.earlier == from and (rule.later == to or leads_to(rules, rule.later, to, hops_left - 1))
   })
 }
 
-pub fn Model.is_circular(self) -> Bool { writes.any(write => leads_to(@rules, write, write)) }
+pub fn Model.is_circular(self) -> Bool { @writes.any(write => leads_to(@rules, write, write)) }
 
 pub fn Model.covers(self, holder: Str, write: Str) -> Bool {
   leads_to(@rules.filter(rule => rule.is_checksum), write, holder)
@@ -74,11 +113,11 @@ pub fn Model.is_broken(self, rule: Rule, aftermath: Aftermath) -> Bool {
 }
 
 // All that a power cut can leave after these steps, each of which is a name or "flush".
-pub fn aftermaths(steps: [Text]) -> List<Aftermath> {
+pub fn Model.aftermaths(self, steps: [Text]) -> List<Aftermath> {
   var all: List<Aftermath> = [Aftermath { whole: [] }]
   for at, step in steps {
     if step == "flush" { continue }
-    is_certain = step == announcement or steps[at..].has("flush")
+    is_certain = @announcements.has(step) or steps[at..].has("flush")
     var next = List<Aftermath>()
     for aftermath in all {
       if not is_certain {
@@ -95,21 +134,40 @@ pub fn aftermaths(steps: [Text]) -> List<Aftermath> {
   all
 }
 
-pub fn Model.is_safe(self, steps: [Text]) -> Bool {
-  for done in 0..=steps.size {
-    for aftermath in aftermaths(steps[..done]) {
-      if @rules.any(rule => @is_broken(rule, aftermath)) { return false }
-    }
-  }
-
-  true
+// The rules that a power cut can break just after these steps.
+pub fn Model.at_risk(self, steps: [Text]) -> List<Rule> {
+  possible = @aftermaths(steps)
+  @rules.filter(rule => possible.any(aftermath => @is_broken(rule, aftermath)))
 }
 
-// Whether these steps can be finished safely with at most this many more flushes.
-pub fn Model.can_finish(self, steps: List<Text>, flushes: Int) -> Bool {
-  if flushes < 0 or not @is_safe(steps) { return false }
-  left = (writes + [announcement]).filter(name => not steps.has(name))
-  left.is_empty()
-    or left.any(name => @can_finish(steps + [name], flushes))
-    or left.any(name => @can_finish(steps + ["flush", name], flushes - 1))
+pub fn Model.is_safe(self, steps: [Text]) -> Bool {
+  every done in 0..=steps.size { @at_risk(steps[..done]).is_empty() }
+}
+
+// Tries every safe schedule with no flush, then with one, and so on. There mustn't be a cycle.
+pub fn Model.fewest_flushes(self) -> Int {
+  var tried = Set<(List<Text>, List<Text>)>(), open: List<List<Text>> = [[]], flushes = 0
+  loop {
+    var flushed = List<List<Text>>()
+    while open.pop() is some(steps) {
+      left = @events().filter(name => not steps.has(name))
+      if not tried.add((left, unflushed(steps).sorted())) or not @at_risk(steps).is_empty() {
+        continue
+      }
+
+      if left.is_empty() { return flushes }
+
+      for name in left { open.push(steps + [name]) }
+      flushed.push(steps + ["flush"])
+    }
+
+    if flushed.is_empty() { panic("no schedule is safe") }
+    open = flushed
+    flushes += 1
+  }
+}
+
+// The steps since the last flush.
+pub fn unflushed(steps: [Text]) -> [Text] {
+  steps[(steps.find_last_where(step => step == "flush") else -1) + 1..]
 }
