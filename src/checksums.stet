@@ -7,6 +7,7 @@
 import ./dependencies { Cycle, Dependencies }
 import ./protocol { EventId, Link }
 import ./rules { is_cycle }
+import ./sweeps { Question }
 
 // Both lists keep the description's order.
 pub data Pruned { kept: List<Link>, dropped: List<Link> }
@@ -35,7 +36,7 @@ pub fn prune(event_count: Size, links: [Link]) -> Pruned {
     }
   }
 
-  for question in answered_yes(checksums, open) { is_covered[question.link_at] = true }
+  for question in sweeps.answered_yes(checksums, open) { is_covered[question.link_at] = true }
 
   var pruned = Pruned { kept: [], dropped: [] }
   for at, link in links {
@@ -121,25 +122,4 @@ fn nested_spans(has_parent: [Bool], branches: [Link]) -> List<Span> {
     start: starts[event],
     end: starts[event] + sizes[event],
   })
-}
-
-// Asks whether `holder` covers `write`, for the ordering at `link_at`.
-type Question { holder: EventId, write: EventId, link_at: Size }
-
-// Gives each of 64 holders a bit, and passes the bits down all the checksums in one sweep.
-fn answered_yes(checksums: Dependencies, take questions: List<Question>) -> List<Question> {
-  questions.sort_by_int(question => question.holder)
-  by_holder = questions.chunks_by(question => question.holder).list()
-
-  var covered = List<Question>(), holders = List.filled(checksums.event_count, u64(0))
-  for batch in by_holder.chunks(64) {
-    holders.fill(0)
-    for bit, group in batch { holders[group[0].holder] = u64(1) << bit }
-    for link in reverse checksums.links { holders[link.earlier] |= holders[link.later] }
-    for bit, group in batch {
-      covered.append(group.filter(question => (holders[question.write] >> bit) & 1 == 1))
-    }
-  }
-
-  covered
 }

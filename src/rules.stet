@@ -12,6 +12,9 @@ pub spec fn are_in_order(links: [Link]) -> Bool {
   }
 }
 
+// A list of links with no limit on its size, for claims about every chain or some chain.
+pub spec data Chain { links: List<Link> }
+
 // Each link of the chain is one of `links`, and leads to the next.
 pub spec fn is_chain(chain: [Link], links: [Link]) -> Bool {
   (every link in chain { links.has(link) })

@@ -1,0 +1,84 @@
+// What a checksum covers, as the claims use it. None of this is built into the program.
+import ./protocol { Link }
+import ./rules { Chain, is_chain }
+
+// The holder's checksum covers the write, directly or through other checksums.
+pub spec fn covers(links: [Link], holder: Int, write: Int) -> Bool {
+  opaque
+  any chain: Chain { is_checksum_chain(chain.links, links, write, holder) }
+}
+
+pub spec fn is_checksum_chain(chain: [Link], links: [Link], first: Int, last: Int) -> Bool {
+  is_chain(chain, links)
+    and chain.size > 0
+    and chain[0].earlier == first
+    and chain[chain.size - 1].later == last
+    and every link in chain { link.kind == :checksum }
+}
+
+// Recovery ignores the holder unless this write is intact.
+pub spec fn depends_on(links: [Link], holder: Int, write: Int) -> Bool {
+  holder == write or covers(links, holder, write)
+}
+
+pub proof fn chain_covers(chain: Chain, links: [Link], holder: Int, write: Int) {
+  require is_checksum_chain(chain.links, links, write, holder)
+  claim covers(links, holder, write)
+}
+
+pub proof fn link_covers(links: [Link], link: Link) {
+  require links.has(link), link.kind == :checksum
+  claim covers(links, link.later, link.earlier)
+
+  chain_covers(Chain { links: [link] }, links, link.later, link.earlier)
+}
+
+pub proof fn covering_is_transitive(links: [Link], top: Int, middle: Int, bottom: Int) {
+  require covers(links, top, middle), covers(links, middle, bottom)
+  claim covers(links, top, bottom)
+
+  prove every upper: Chain {
+    if is_checksum_chain(upper.links, links, middle, top) { covers(links, top, bottom) }
+  } by {
+    prove every lower: Chain {
+      if is_checksum_chain(lower.links, links, bottom, middle) { covers(links, top, bottom) }
+    } by {
+      chain_covers(Chain { links: lower.links + upper.links }, links, top, bottom)
+    }
+  }
+}
+
+// No checksum link leads to a lower level.
+pub spec fn rises(levels: [Int], links: [Link]) -> Bool {
+  every link in links {
+    if link.kind == :checksum {
+      link.earlier < levels.size
+        and link.later < levels.size
+        and levels[link.earlier] <= levels[link.later]
+    }
+  }
+}
+
+// What holds across each checksum holds across a chain of them.
+pub proof fn covering_rises(levels: [Int], links: [Link], holder: Int, write: Int) {
+  require rises(levels, links), covers(links, holder, write)
+  claim write < levels.size and holder < levels.size and levels[write] <= levels[holder]
+
+  prove every chain: Chain {
+    if is_checksum_chain(chain.links, links, write, holder) {
+      write < levels.size and holder < levels.size and levels[write] <= levels[holder]
+    }
+  } by {
+    chain_rises(levels, links, chain.links, chain.links.size - 1)
+  }
+}
+
+proof fn chain_rises(levels: [Int], links: [Link], chain: [Link], at: Int) {
+  require rises(levels, links), is_chain(chain, links), 0 <= at < chain.size
+  require every link in chain { link.kind == :checksum }
+  claim chain[0].earlier < levels.size
+    and chain[at].later < levels.size
+    and levels[chain[0].earlier] <= levels[chain[at].later]
+
+  if at > 0 { chain_rises(levels, links, chain, at - 1) }
+}
