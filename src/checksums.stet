@@ -6,7 +6,8 @@
 // checksums form trees, and the questions that it leaves open are answered 64 holders at a time.
 import ./dependencies { Cycle, Dependencies }
 import ./protocol { EventId, Link }
-import ./rules { is_cycle }
+import ./rules { are_checksums, is_cycle }
+import ./spans { Span }
 import ./sweeps { Question }
 
 // Both lists keep the description's order.
@@ -52,14 +53,6 @@ pub fn prune(event_count: Size, links: [Link]) -> Pruned {
   pruned
 }
 
-type Span { start: u32, end: u32 }
-
-fn Span.contains(self, other: Span) -> Bool { @start <= other.start and other.end <= @end }
-
-fn Span.joined(self, other: Span) -> Span {
-  Span { start: min(@start, other.start), end: max(@end, other.end) }
-}
-
 // Each covered write takes its first holder as its parent, which makes a forest.
 type Index {
   subtrees: List<Span>,  // A write's span contains just the spans of the writes below it.
@@ -70,10 +63,15 @@ type Index {
 type Coverage = yes | no | maybe
 
 fn Index.new(checksums: Dependencies) -> Index {
+  proved require are_checksums(checksums.links)
+
   var has_parent = List.filled(checksums.event_count, false)
   var outside_forest = Set<(EventId, EventId)>()
   var branches = List<Link>()
-  for link in checksums.links {
+  for at, link in checksums.links {
+    invariant spans.is_forest(has_parent, branches)
+    invariant every branch in branches { checksums.links[..at].has(branch) }
+
     if not has_parent[link.earlier] {
       has_parent[link.earlier] = true
       branches.push(link)
@@ -82,7 +80,7 @@ fn Index.new(checksums: Dependencies) -> Index {
     }
   }
 
-  subtrees = nested_spans(has_parent, branches)
+  subtrees = spans.nested(has_parent, branches)
   var hulls = copy subtrees
   for link in checksums.links {
     hulls[link.later] = hulls[link.later].joined(hulls[link.earlier])
@@ -95,31 +93,4 @@ fn Index.covers(self, holder: EventId, write: EventId) -> Coverage {
   if holder == write or not @hulls[holder].contains(@hulls[write]) { return :no }
   if @subtrees[holder].contains(@subtrees[write]) { return :yes }
   if @outside_forest.has((holder, write)) { :yes } else { :maybe }
-}
-
-// Gives each event a span as long as its subtree is large, inside its parent's. The branches have
-// to be in dependency order.
-fn nested_spans(has_parent: [Bool], branches: [Link]) -> List<Span> {
-  var sizes = List.filled(has_parent.size, u32(1))
-  var starts = List.filled(has_parent.size, u32(0))
-
-  // Going up, place each child relative to its parent.
-  for branch in branches {
-    starts[branch.earlier] = sizes[branch.later]
-    sizes[branch.later] += sizes[branch.earlier]
-  }
-
-  // Put the trees side by side.
-  var free: u32 = 0
-  for event, size in sizes {
-    if has_parent[event] { continue }
-    starts[event] = free
-    free += size
-  }
-
-  for branch in reverse branches { starts[branch.earlier] += starts[branch.later] }
-  List.filled_by(sizes.size, event => Span {
-    start: starts[event],
-    end: starts[event] + sizes[event],
-  })
 }

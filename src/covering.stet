@@ -1,6 +1,6 @@
 // What a checksum covers, as the claims use it. None of this is built into the program.
 import ./protocol { Link }
-import ./rules { Chain, is_chain }
+import ./rules { Chain, are_checksums, is_chain }
 
 // The holder's checksum covers the write, directly or through other checksums.
 pub spec fn covers(links: [Link], holder: Int, write: Int) -> Bool {
@@ -13,7 +13,7 @@ pub spec fn is_checksum_chain(chain: [Link], links: [Link], first: Int, last: In
     and chain.size > 0
     and chain[0].earlier == first
     and chain[chain.size - 1].later == last
-    and every link in chain { link.kind == :checksum }
+    and are_checksums(chain)
 }
 
 // Recovery ignores the holder unless this write is intact.
@@ -75,7 +75,7 @@ pub proof fn covering_rises(levels: [Int], links: [Link], holder: Int, write: In
 
 proof fn chain_rises(levels: [Int], links: [Link], chain: [Link], at: Int) {
   require rises(levels, links), is_chain(chain, links), 0 <= at < chain.size
-  require every link in chain { link.kind == :checksum }
+  require are_checksums(chain)
   claim chain[0].earlier < levels.size
     and chain[at].later < levels.size
     and levels[chain[0].earlier] <= levels[chain[at].later]

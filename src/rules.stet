@@ -5,6 +5,10 @@ pub spec fn are_within(links: [Link], event_count: Int) -> Bool {
   every link in links { link.earlier < event_count and link.later < event_count }
 }
 
+pub spec fn are_checksums(links: [Link]) -> Bool {
+  every link in links { link.kind == :checksum }
+}
+
 // Every link into an event comes before every link out of it.
 pub spec fn are_in_order(links: [Link]) -> Bool {
   every j in 0..links.size {

@@ -3,13 +3,10 @@
 import ./covering { covers, depends_on }
 import ./dependencies { Dependencies }
 import ./protocol { EventId, Link }
+import ./rules { are_checksums }
 
 // Asks whether `holder` covers `write`, for the ordering at `link_at`.
 pub data Question { holder: EventId, write: EventId, link_at: Size }
-
-pub spec fn are_checksums(links: [Link]) -> Bool {
-  every link in links { link.kind == :checksum }
-}
 
 pub spec fn Question.is_yes(self, links: [Link]) -> Bool { depends_on(links, @holder, @write) }
 
