@@ -1,6 +1,6 @@
 // What a checksum covers, as the claims use it. None of this is built into the program.
 import ./protocol { Link }
-import ./rules { Chain, are_checksums, is_chain }
+import ./rules { Chain, are_checksums, are_in_order, is_chain }
 
 // The holder's checksum covers the write, directly or through other checksums.
 pub spec fn covers(links: [Link], holder: Int, write: Int) -> Bool {
@@ -21,7 +21,18 @@ pub spec fn depends_on(links: [Link], holder: Int, write: Int) -> Bool {
   holder == write or covers(links, holder, write)
 }
 
-pub proof fn chain_covers(chain: Chain, links: [Link], holder: Int, write: Int) {
+// A checksum makes this ordering unnecessary.
+pub spec fn is_needless(links: [Link], link: Link) -> Bool {
+  link.kind == :ordering and covers(links, link.later, link.earlier)
+}
+
+pub spec fn has_checksums_of(links: [Link], others: [Link]) -> Bool {
+  every link in others {
+    if link.kind == :checksum { links.has(link) }
+  }
+}
+
+proof fn chain_covers(chain: Chain, links: [Link], holder: Int, write: Int) {
   require is_checksum_chain(chain.links, links, write, holder)
   claim covers(links, holder, write)
 }
@@ -44,6 +55,22 @@ pub proof fn covering_is_transitive(links: [Link], top: Int, middle: Int, bottom
       if is_checksum_chain(lower.links, links, bottom, middle) { covers(links, top, bottom) }
     } by {
       chain_covers(Chain { links: lower.links + upper.links }, links, top, bottom)
+    }
+  }
+}
+
+// More links can only cover more.
+pub proof fn covering_is_kept(links: [Link], others: [Link]) {
+  require has_checksums_of(others, links)
+  claim every holder: Int {
+    every write: Int {
+      if covers(links, holder, write) { covers(others, holder, write) }
+    }
+  } by {
+    prove every chain: Chain {
+      if is_checksum_chain(chain.links, links, write, holder) { covers(others, holder, write) }
+    } by {
+      chain_covers(chain, others, holder, write)
     }
   }
 }
@@ -81,4 +108,25 @@ proof fn chain_rises(levels: [Int], links: [Link], chain: [Link], at: Int) {
     and levels[chain[0].earlier] <= levels[chain[at].later]
 
   if at > 0 { chain_rises(levels, links, chain, at - 1) }
+}
+
+// Links that can be put in order have no cycle.
+pub proof fn nothing_covers_itself(links: [Link], write: Int) {
+  require are_in_order(links)
+  claim not covers(links, write, write)
+
+  prove every chain: Chain { not is_checksum_chain(chain.links, links, write, write) } by {
+    if is_chain(chain.links, links) and chain.links.size > 0 {
+      chain_advances(links, chain.links, chain.links.size - 1)
+    }
+  }
+}
+
+proof fn chain_advances(links: [Link], chain: [Link], at: Int) {
+  require are_in_order(links), is_chain(chain, links), 0 <= at < chain.size
+  claim links.find(chain[0]) is some(first)
+    and links.find(chain[at]) is some(last)
+    and first <= last
+
+  if at > 0 { chain_advances(links, chain, at - 1) }
 }
