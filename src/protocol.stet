@@ -22,6 +22,15 @@ pub type Protocol {
   pub readonly links: List<Link> = [],
   remarks: Map<u32, Text> = Map(),  // By line.
 }
+  claim every link in @links { link.fits(@events.values()) }
+
+// Only a write can be waited for, be covered or hold a checksum. So no checksum can excuse an
+// announcement from waiting.
+pub spec fn Link.fits(self, kinds: [EventKind]) -> Bool {
+  kinds.get(@earlier) is some(:write)
+    and kinds.get(@later) is some(kind)
+    and (kind == :write or @kind == :ordering)
+}
 
 pub fn Protocol.name(self, event: EventId) -> Str { @events.key_at(event) }
 pub fn Protocol.kind(self, event: EventId) -> EventKind { @events.value_at(event) }
@@ -31,6 +40,8 @@ pub fn Protocol.remark(self, link: Link) -> Str? { (try @remarks.get(link.line))
 
 // Finds the event that a statement names, which has to be of this kind.
 pub fn Protocol.find(self, name: Str, kind: EventKind, statement: Statement) -> EventId {
+  claim if succeeds { @events.values().get(result) == kind }
+
   position = @events.position(name) else fail statement.mistake("`{name}` hasn't been declared")
   event = u32(position)
   if @kind(event) != kind {
@@ -90,6 +101,8 @@ fn Protocol.add_announcement(edit self, statement: Statement) {
 
 // The names that are refused here would hide a slip, as in `write a before b` or `write a, b`.
 fn Protocol.declare(edit self, name: Str, kind: EventKind, statement: Statement) -> EventId {
+  claim if succeeds { @events.values().get(result) == kind }
+
   if name is "before" | "after" | "covers" | "flush" or name.has(',') {
     fail statement.mistake("`{name}` can't be a name")
   }
@@ -103,6 +116,9 @@ fn Protocol.declare(edit self, name: Str, kind: EventKind, statement: Statement)
 }
 
 fn Protocol.link(edit self, writes: [Str], later: EventId, kind: LinkKind, statement: Statement) {
+  proved require @events.values().get(later) is some(found)
+    and (found == :write or kind == :ordering)
+
   for name in writes {
     earlier = @find(name, :write, statement)
 

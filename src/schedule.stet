@@ -13,6 +13,11 @@ pub spec fn Schedule.is_in_range(self) -> Bool {
   every round in @rounds { round <= @flush_count }
 }
 
+// It has a place for each of this many events.
+pub spec fn Schedule.places(self, event_count: Int) -> Bool {
+  @rounds.size == event_count and @is_in_range()
+}
+
 // Returns the events of each round.
 pub fn Schedule.groups(self) -> List<List<EventId>> {
   claim result.size == @flush_count + 1
@@ -55,6 +60,8 @@ pub data HandWritten { schedule: Schedule, lines: List<u32> }
 
 // Reads a schedule, which has to have each of the protocol's events just once.
 pub fn HandWritten.parse(text: Str, protocol: Protocol) -> HandWritten {
+  claim if succeeds { result.schedule.places(protocol.events.size) }
+
   var draft = Draft { places: List.filled(protocol.events.size, none) }
   syntax.each_statement(text, statement => draft.add(statement, protocol))
 
@@ -83,7 +90,11 @@ pub fn HandWritten.last_line(self, round: Round) -> u32 {
 }
 
 type Place { round: Round, line: u32 }
+
 type Draft { places: List<Place?>, flush_count: Round = 0 }
+  claim every found in @places {
+    if found is some(place) { place.round <= @flush_count }
+  }
 
 fn Draft.add(edit self, statement: Statement, protocol: Protocol) {
   match statement.keyword {
