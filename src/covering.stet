@@ -26,6 +26,12 @@ pub spec fn is_needless(links: [Link], link: Link) -> Bool {
   link.kind == :ordering and covers(links, link.later, link.earlier)
 }
 
+// `kept` has all the links but the needless ones, in any order.
+pub spec fn is_pruned(kept: [Link], links: [Link]) -> Bool {
+  (every link in kept { links.has(link) and not is_needless(links, link) })
+    and every link in links { kept.has(link) or is_needless(links, link) }
+}
+
 pub spec fn has_checksums_of(links: [Link], others: [Link]) -> Bool {
   every link in others {
     if link.kind == :checksum { links.has(link) }

@@ -1,6 +1,7 @@
 // Finds a crash in which a schedule breaks one of the protocol's orderings.
 import ./dependencies { Dependencies }
 import ./disk { Fate, SimulatedDisk, State }
+import ./outages
 import ./protocol { EventId, EventKind, Link }
 import ./rules { are_in_order, are_within, is_chain, is_safe }
 import ./schedule { Round, Schedule }
@@ -137,13 +138,7 @@ fn Completion.unflushed_part(
 }
 
 spec fn state_in(round: Int, kind: EventKind, issued: Round) -> State {
-  if kind == :announcement or issued > round {
-    :unwritten
-  } else if issued == round {
-    :cached
-  } else {
-    :durable
-  }
+  if kind == :announcement { :unwritten } else { outages.state_at(round, issued) }
 }
 
 // Runs the schedule on a new disk, and stops short of the flush that ends `last_round`.

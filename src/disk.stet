@@ -4,6 +4,17 @@ import ./protocol { EventId }
 
 pub type State = unwritten | cached | durable
 
+// What a power cut leaves of a write on the medium.
+pub type Trace = absent | torn | whole
+
+pub spec fn State.can_leave(self, trace: Trace) -> Bool {
+  match self {
+    :unwritten => trace == :absent
+    :cached => true
+    :durable => trace == :whole
+  }
+}
+
 // What became of a write when the power failed.
 pub table Fate | label: Str {
   flushed      | "flushed"

@@ -66,9 +66,14 @@ pub spec fn is_flushed(chain: [Link], rounds: [u32]) -> Bool {
 // Nothing begins until all that it waits for is flushed, including whatever that covers. This asks
 // less than `keeps_links`, since a checksum may safely be written ahead of what it covers.
 pub spec fn is_safe(rounds: [u32], links: [Link]) -> Bool {
-  every chain: [Link] {
-    if is_chain(chain, links) { is_flushed(chain, rounds) }
+  every chain: Chain {
+    if is_chain(chain.links, links) { is_flushed(chain.links, rounds) }
   }
+}
+
+pub proof fn chain_is_flushed(chain: Chain, links: [Link], rounds: [u32]) {
+  require is_safe(rounds, links), is_chain(chain.links, links)
+  claim is_flushed(chain.links, rounds)
 }
 
 // `complete` gives each write a round by which it and all that it covers have been issued, and
@@ -89,10 +94,10 @@ pub proof fn completion_is_safe(rounds: [u32], complete: [u32], links: [Link]) {
   require waits_for_completion(rounds, complete, links)
   claim is_safe(rounds, links)
 
-  prove every chain: [Link] {
-    if is_chain(chain, links) and chain.size > 0 { is_flushed(chain, rounds) }
+  prove every chain: Chain {
+    if is_chain(chain.links, links) and chain.links.size > 0 { is_flushed(chain.links, rounds) }
   } by {
-    completion_rises(rounds, complete, links, chain, chain.size - 1)
+    completion_rises(rounds, complete, links, chain.links, chain.links.size - 1)
   }
 }
 
@@ -133,7 +138,7 @@ proof fn count_from(
 
   if at == chain.size { return }
   if chain[at].kind == :ordering {
-    prove is_chain(chain[start..at + 1], links)
+    chain_is_flushed(Chain { links: chain[start..at + 1] }, links, rounds)
     count_from(chain, links, rounds, flush_count, at + 1, at + 1)
   } else {
     count_from(chain, links, rounds, flush_count, start, at + 1)
