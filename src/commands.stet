@@ -1,5 +1,6 @@
 // The two commands, from parsed input to a finished answer.
 import ./checksums
+import ./covering { is_circular, is_needless, is_pruned }
 import ./crashes
 import ./dependencies { Cycle, Dependencies }
 import ./planner
@@ -12,6 +13,15 @@ import ./schedule { HandWritten }
 pub data Answer { text: Text, is_faulty: Bool = false }
 
 pub fn plan(protocol: Protocol) -> Answer {
+  claim result.is_faulty == is_circular(protocol.links)
+  claim if result.is_faulty {
+    report.cycle returned result.text
+  } else {
+    report.plan returned result.text
+  }
+
+  claim before report.cycle(_, cycle) { is_cycle(cycle.links, protocol.links) }
+
   (dependencies, dropped) = analyze(protocol) catch cycle {
     return Answer { text: report.cycle(protocol, cycle), is_faulty: true }
   }
@@ -34,16 +44,18 @@ pub fn check(protocol: Protocol, written: HandWritten) -> Answer {
 
 // Returns the dependency graph, and the orderings that checksums let it leave out.
 fn analyze(protocol: Protocol) -> (Dependencies, List<Link>) {
+  spec links = protocol.links
+  claim fails == is_circular(links)
+  claim if fails Cycle(cycle) { is_cycle(cycle.links, links) }
   claim if succeeds {
-    every link in protocol.links { result.0.links.has(link) or result.1.has(link) }
+    result.0.event_count == protocol.events.size and is_pruned(result.0.links, links)
   }
 
-  claim if succeeds {
-    every link in result.0.links { protocol.links.has(link) }
-  }
+  claim if succeeds { result.1 == links.filter(link => is_needless(links, link)) }
 
-  claim if fails Cycle(cycle) { is_cycle(cycle.links, protocol.links) }
-
+  proof covering.cycles_are_circular(links)
   pruned = checksums.prune(protocol.events.size, protocol.links)
-  (Dependencies(protocol.events.size, pruned.kept), pruned.dropped)
+  dependencies = Dependencies(protocol.events.size, pruned.kept)
+  proof covering.pruning_keeps_cycles(dependencies.links, links)
+  (dependencies, pruned.dropped)
 }

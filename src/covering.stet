@@ -1,6 +1,6 @@
 // What a checksum covers, as the claims use it. None of this is built into the program.
 import ./protocol { Link }
-import ./rules { Chain, are_checksums, are_in_order, is_chain }
+import ./rules { Chain, are_checksums, are_in_order, is_chain, is_cycle }
 
 // The holder's checksum covers the write, directly or through other checksums.
 pub spec fn covers(links: [Link], holder: Int, write: Int) -> Bool {
@@ -116,23 +116,78 @@ proof fn chain_rises(levels: [Int], links: [Link], chain: [Link], at: Int) {
   if at > 0 { chain_rises(levels, links, chain, at - 1) }
 }
 
+// Some requirements form a cycle.
+pub spec fn is_circular(links: [Link]) -> Bool {
+  any chain: Chain { is_cycle(chain.links, links) }
+}
+
+pub proof fn cycles_are_circular(links: [Link]) {
+  claim every cycle: [Link] {
+    if is_cycle(cycle, links) { is_circular(links) }
+  } by {
+    prove is_cycle(Chain { links: cycle }.links, links)
+  }
+}
+
 // Links that can be put in order have no cycle.
 pub proof fn nothing_covers_itself(links: [Link], write: Int) {
   require are_in_order(links)
   claim not covers(links, write, write)
 
-  prove every chain: Chain { not is_checksum_chain(chain.links, links, write, write) } by {
-    if is_chain(chain.links, links) and chain.links.size > 0 {
-      chain_advances(links, chain.links, chain.links.size - 1)
+  if covers(links, write, write) { covering_advances(links, write, write) }
+}
+
+// Dropping the needless orderings can't hide a cycle, since their checksums lead the same way.
+pub proof fn pruning_keeps_cycles(kept: [Link], links: [Link]) {
+  require is_pruned(kept, links), are_in_order(kept)
+  claim not is_circular(links)
+
+  covering_is_kept(links, kept)
+  prove every link in links { advances(kept, link.earlier, link.later) } by {
+    if is_needless(links, link) {
+      covering_advances(kept, link.later, link.earlier)
+    } else {
+      link_advances(kept, link)
     }
+  }
+
+  prove every chain: Chain { not is_cycle(chain.links, links) } by {
+    if is_cycle(chain.links, links) { chain_advances(kept, chain.links, chain.links.size - 1) }
   }
 }
 
+// The position of the last link into an event, or -1.
+spec fn rank(links: [Link], event: Int) -> Int {
+  links.find_last_where(link => link.later == event) else -1
+}
+
+spec fn advances(links: [Link], from: Int, to: Int) -> Bool { rank(links, from) < rank(links, to) }
+
+proof fn link_advances(links: [Link], link: Link) {
+  require are_in_order(links), links.has(link)
+  claim advances(links, link.earlier, link.later)
+}
+
 proof fn chain_advances(links: [Link], chain: [Link], at: Int) {
-  require are_in_order(links), is_chain(chain, links), 0 <= at < chain.size
-  claim links.find(chain[0]) is some(first)
-    and links.find(chain[at]) is some(last)
-    and first <= last
+  require every link in chain { advances(links, link.earlier, link.later) }
+  require every i in 1..chain.size { chain[i - 1].later == chain[i].earlier }
+  require 0 <= at < chain.size
+  claim advances(links, chain[0].earlier, chain[at].later)
 
   if at > 0 { chain_advances(links, chain, at - 1) }
+}
+
+proof fn covering_advances(links: [Link], holder: Int, write: Int) {
+  require are_in_order(links), covers(links, holder, write)
+  claim advances(links, write, holder)
+
+  prove every link in links { advances(links, link.earlier, link.later) } by {
+    link_advances(links, link)
+  }
+
+  prove every chain: Chain {
+    if is_checksum_chain(chain.links, links, write, holder) { advances(links, write, holder) }
+  } by {
+    chain_advances(links, chain.links, chain.links.size - 1)
+  }
 }
