@@ -1,0 +1,72 @@
+// What the commands promise, in terms of the protocol as it was written. None of this is built
+// into the program.
+import ./covering { covers, depends_on, is_checksum_chain, is_needless, is_pruned }
+import ./outages { has_every_flush, never_loses }
+import ./planner { needs_at_least }
+import ./protocol { Link, Protocol }
+import ./rules { Chain, is_chain, is_safe, ordering_count }
+import ./schedule { Schedule }
+
+// The schedule has every event, and no crash can break a requirement.
+pub spec fn is_sound(schedule: Schedule, protocol: Protocol) -> Bool {
+  schedule.places(protocol.events.size) and never_loses(schedule.rounds, protocol.links)
+}
+
+// Some sound schedule has this many flushes, and none has fewer.
+pub spec fn is_fewest(flush_count: Int, protocol: Protocol) -> Bool {
+  (any best: Schedule { is_sound(best, protocol) and best.flush_count == flush_count })
+    and every other: Schedule {
+      if is_sound(other, protocol) { flush_count <= other.flush_count }
+    }
+}
+
+// The chain has an ordering for each flush, and no checksum makes one of those unnecessary.
+pub spec fn explains(chain: [Link], flush_count: Int, links: [Link]) -> Bool {
+  is_chain(chain, links)
+    and ordering_count(chain) == flush_count
+    and every link in chain { not is_needless(links, link) }
+}
+
+// Success is only announced once all that it waits for is flushed, whatever the checksums say.
+pub spec fn announcements_wait(rounds: [u32], protocol: Protocol) -> Bool {
+  rounds.size == protocol.events.size and every link in protocol.links {
+    if protocol.events.values()[link.later] == :announcement {
+      every write, round in rounds {
+        if depends_on(protocol.links, link.earlier, write) { round < rounds[link.later] }
+      }
+    }
+  }
+}
+
+pub proof fn flushes_hold_announcements(rounds: [u32], protocol: Protocol) {
+  require rounds.size == protocol.events.size, has_every_flush(rounds, protocol.links)
+  claim announcements_wait(rounds, protocol)
+
+  links = protocol.links
+  prove every link in links {
+    if protocol.events.values()[link.later] == :announcement {
+      not covers(links, link.later, link.earlier)
+    }
+  } by {
+    prove every chain: Chain {
+      not is_checksum_chain(chain.links, links, link.earlier, link.later)
+    }
+  }
+}
+
+// What the planner claims of the links that are kept carries over to the whole protocol.
+pub proof fn plan_is_best(schedule: Schedule, kept: [Link], protocol: Protocol) {
+  require is_pruned(kept, protocol.links), schedule.places(protocol.events.size)
+  require is_safe(schedule.rounds, kept), needs_at_least(kept, schedule.flush_count)
+  claim has_every_flush(schedule.rounds, protocol.links) and is_sound(schedule, protocol)
+  claim is_fewest(schedule.flush_count, protocol)
+
+  outages.safe_has_every_flush(schedule.rounds, kept, protocol.links)
+  outages.flushes_prevent_loss(schedule.rounds, protocol.links)
+  prove every other: Schedule {
+    if is_sound(other, protocol) { schedule.flush_count <= other.flush_count }
+  } by {
+    outages.loss_needs_flushes(other.rounds, protocol.links)
+    outages.every_flush_is_safe(other.rounds, kept, protocol.links)
+  }
+}
