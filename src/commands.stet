@@ -3,7 +3,7 @@ import ./checksums
 import ./covering { is_circular, is_needless, is_pruned }
 import ./crashes
 import ./dependencies { Cycle, Dependencies }
-import ./outages { has_every_flush }
+import ./outages { has_every_flush, never_loses }
 import ./planner
 import ./promises { announcements_wait, explains, is_fewest, is_sound }
 import ./protocol { Link, Protocol }
@@ -50,16 +50,47 @@ pub fn plan(protocol: Protocol) -> Answer {
 }
 
 pub fn check(protocol: Protocol, written: HandWritten) -> Answer {
+  spec links = protocol.links
+  spec rounds = written.schedule.rounds
+  proved require written.schedule.places(protocol.events.size)
+  claim result.is_faulty == (is_circular(links) or not never_loses(rounds, links))
+  claim if is_circular(links) {
+    report.cycle returned result.text
+  } else if never_loses(rounds, links) {
+    report.safe returned result.text
+  } else {
+    report.crash returned result.text
+  }
+
+  claim before report.cycle(_, cycle) { is_cycle(cycle.links, links) }
+  claim before report.crash(_, shown, crash) {
+    shown == written and promises.is_real_loss(crash, rounds, protocol)
+  }
+
+  claim before report.safe(_, _) {
+    has_every_flush(rounds, links) and announcements_wait(rounds, protocol)
+  }
+
+  claim before report.safe(used, fewest) {
+    used == written.schedule.flush_count and is_fewest(fewest, protocol) and fewest <= used
+  }
+
   (dependencies, _) = analyze(protocol) catch cycle {
     return Answer { text: report.cycle(protocol, cycle), is_faulty: true }
   }
 
   if crashes.find(dependencies, protocol.events.values(), written.schedule) is some(crash) {
+    proof promises.crash_is_real(crash, rounds, dependencies.links, protocol)
     return Answer { text: report.crash(protocol, written, crash), is_faulty: true }
   }
 
-  fewest = planner.plan(dependencies).schedule.flush_count
-  Answer { text: report.safe(written.schedule.flush_count, fewest) }
+  proof outages.safe_has_every_flush(rounds, dependencies.links, links)
+  proof outages.flushes_prevent_loss(rounds, links)
+  proof promises.flushes_hold_announcements(rounds, protocol)
+
+  best = planner.plan(dependencies).schedule
+  proof promises.plan_is_best(best, dependencies.links, protocol)
+  Answer { text: report.safe(written.schedule.flush_count, best.flush_count) }
 }
 
 // Returns the dependency graph, and the orderings that checksums let it leave out.

@@ -38,7 +38,7 @@ pub spec fn has_checksums_of(links: [Link], others: [Link]) -> Bool {
   }
 }
 
-proof fn chain_covers(chain: Chain, links: [Link], holder: Int, write: Int) {
+pub proof fn chain_covers(chain: Chain, links: [Link], holder: Int, write: Int) {
   require is_checksum_chain(chain.links, links, write, holder)
   claim covers(links, holder, write)
 }

@@ -1,9 +1,11 @@
 // What the commands promise, in terms of the protocol as it was written. None of this is built
 // into the program.
 import ./covering { covers, depends_on, is_checksum_chain, is_needless, is_pruned }
-import ./outages { has_every_flush, never_loses }
+import ./crashes { Crash }
+import ./disk { Trace }
+import ./outages { Outage, has_every_flush, never_loses }
 import ./planner { needs_at_least }
-import ./protocol { Link, Protocol }
+import ./protocol { EventKind, Link, Protocol }
 import ./rules { Chain, is_chain, is_safe, ordering_count }
 import ./schedule { Schedule }
 
@@ -38,6 +40,32 @@ pub spec fn announcements_wait(rounds: [u32], protocol: Protocol) -> Bool {
   }
 }
 
+// What a crash example leaves. It tears no write, and its round's announcements have been made.
+pub spec fn outage_of(crash: Crash, kinds: [EventKind], rounds: [u32]) -> Outage {
+  round = rounds.get(crash.broken.later) else 0
+  traces = range_list(0, rounds.size).map(event => {
+    is_announced =
+      kinds.get(event) is some(:announcement) and rounds.get(event) is some(made) and made <= round
+    if is_announced or crash.fates.get(event) is some(:flushed | :landed) {
+      Trace.whole
+    } else {
+      Trace.absent
+    }
+  })
+
+  Outage { round, traces }
+}
+
+// The disk could produce this crash, and it breaks the requirement that it cites.
+pub spec fn is_real_loss(crash: Crash, rounds: [u32], protocol: Protocol) -> Bool {
+  kinds = protocol.events.values()
+  outage = outage_of(crash, kinds, rounds)
+  crash.is_possible(kinds, rounds)
+    and crash.is_losing(kinds, protocol.links)
+    and outage.is_possible(rounds)
+    and outage.breaks(protocol.links, crash.broken)
+}
+
 pub proof fn flushes_hold_announcements(rounds: [u32], protocol: Protocol) {
   require rounds.size == protocol.events.size, has_every_flush(rounds, protocol.links)
   claim announcements_wait(rounds, protocol)
@@ -69,4 +97,34 @@ pub proof fn plan_is_best(schedule: Schedule, kept: [Link], protocol: Protocol) 
     outages.loss_needs_flushes(other.rounds, protocol.links)
     outages.every_flush_is_safe(other.rounds, kept, protocol.links)
   }
+}
+
+// A crash that breaks a kept ordering is a loss for the whole protocol.
+pub proof fn crash_is_real(crash: Crash, rounds: [u32], kept: [Link], protocol: Protocol) {
+  spec kinds = protocol.events.values()
+
+  require is_pruned(kept, protocol.links),
+    crash.is_possible(kinds, rounds),
+    crash.is_losing(kinds, kept)
+
+  claim is_real_loss(crash, rounds, protocol) and not never_loses(rounds, protocol.links)
+
+  links = protocol.links
+  chain = crash.checksums + [crash.broken]
+  prove is_chain(chain, links)
+  prove chain[crash.checksums.size] == crash.broken and kept.has(crash.broken)
+  prove links.has(chain[0]) and kinds[crash.missing] == :write
+  if crash.checksums.size > 0 {
+    covering.chain_covers(
+      Chain { links: crash.checksums },
+      links,
+      crash.broken.earlier,
+      crash.missing,
+    )
+  }
+
+  outage = outage_of(crash, kinds, rounds)
+  prove outage.is_possible(rounds)
+  prove outage.traces[crash.missing] == :absent and outage.traces[crash.broken.later] == :whole
+  prove outage.breaks(links, crash.broken)
 }
