@@ -14,6 +14,15 @@ pub spec fn needs_at_least(links: [Link], flush_count: Int) -> Bool {
   }
 }
 
+// No event could go sooner and still keep the links.
+spec fn are_earliest(rounds: [Round], links: [Link]) -> Bool {
+  every other: [Round] {
+    if other.size == rounds.size and keeps_links(other, links) {
+      every event, round in rounds { round <= other[event] }
+    }
+  }
+}
+
 pub fn plan(dependencies: Dependencies) -> Plan {
   spec links = dependencies.links
   claim result.schedule.rounds.size == dependencies.event_count and result.schedule.is_in_range()
@@ -21,6 +30,7 @@ pub fn plan(dependencies: Dependencies) -> Plan {
   claim is_chain(result.chain, links)
     and ordering_count(result.chain) == result.schedule.flush_count
   claim needs_at_least(links, result.schedule.flush_count)
+  claim are_earliest(result.schedule.rounds, links)
 
   placement = place(dependencies)
   proof rules.completion_is_safe(placement.rounds, placement.rounds, links)
@@ -71,12 +81,14 @@ fn place(dependencies: Dependencies) -> Placement {
   claim result.rounds.size == dependencies.event_count
   claim keeps_links(result.rounds, dependencies.links)
   claim are_explained(result.rounds, result.causes, dependencies.links)
+  claim are_earliest(result.rounds, dependencies.links)
 
   var rounds = List.filled(dependencies.event_count, u32(0))
   var causes = List.filled(dependencies.event_count, u32(0))
   for at, link in dependencies.links {
     // An event's round is final before any link out of it is read, so no later link undoes these.
     invariant keeps_links(rounds, dependencies.links[..at])
+    invariant are_earliest(rounds, dependencies.links)
 
     earliest = rounds[link.earlier] + flushes_needed(link)
     if earliest > rounds[link.later] {
