@@ -17,6 +17,7 @@ pub data Answer { text: Text, is_faulty: Bool = false }
 // Each command claims which report it returns, and what's true of the facts that it puts in it.
 pub fn plan(protocol: Protocol) -> Answer {
   spec links = protocol.links
+  claim terminates
   claim result.is_faulty == is_circular(links)
   claim if is_circular(links) {
     report.cycle returned result.text
@@ -53,6 +54,7 @@ pub fn check(protocol: Protocol, written: HandWritten) -> Answer {
   spec links = protocol.links
   spec rounds = written.schedule.rounds
   proved require written.schedule.places(protocol.events.size)
+  claim terminates
   claim result.is_faulty == (is_circular(links) or not never_loses(rounds, links))
   claim if is_circular(links) {
     report.cycle returned result.text

@@ -1,7 +1,7 @@
 // Groups the events into the fewest rounds.
 import ./dependencies { Dependencies }
 import ./protocol { EventId, Link }
-import ./rules { is_chain, is_safe, keeps_links, ordering_count }
+import ./rules { are_in_order, is_chain, is_safe, keeps_links, ordering_count }
 import ./schedule { Round, Schedule }
 
 // `chain` is a longest chain of dependencies, with an ordering for each of the schedule's flushes.
@@ -102,13 +102,15 @@ fn place(dependencies: Dependencies) -> Placement {
 
 // Returns the links that lead from the first round to this event.
 fn Placement.chain_to(self, last: EventId, links: [Link]) -> List<Link> {
-  proved require are_explained(@rounds, @causes, links), last < @rounds.size
+  proved require are_explained(@rounds, @causes, links), are_in_order(links), last < @rounds.size
+  claim terminates
   claim is_chain(result, links) and ordering_count(result) == @rounds[last]
 
   var chain = List<Link>(), event = last
   while @rounds[event] > 0 {
     invariant event < @rounds.size and ordering_count(chain) + @rounds[event] == @rounds[last]
     invariant rules.leads_back(chain, links, last, event)
+    decreases if @rounds[event] > 0 { @causes[event] + 1 } else { 0 }
 
     cause = links[@causes[event]]
     chain.push(cause)
