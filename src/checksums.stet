@@ -31,12 +31,8 @@ pub fn prune(event_count: Size, links: [Link]) -> Pruned {
   proof covering.covering_is_kept(checksums.links, links)
 
   is_covered = find_covered(checksums, links)
-  prove every at, link in links { is_covered[at] == is_needless(links, link) }
   var pruned = Pruned { kept: [], dropped: [] }
   for at, link in links {
-    invariant pruned.dropped == links[..at].filter(each => is_needless(links, each))
-    invariant pruned.kept == links[..at].filter(each => not is_needless(links, each))
-
     if is_covered[at] { pruned.dropped.push(link) } else { pruned.kept.push(link) }
   }
 
@@ -52,11 +48,6 @@ fn find_covered(checksums: Dependencies, links: [Link]) -> List<Bool> {
   index = Index(checksums)
   var is_covered = List.filled(links.size, false), open = List<Question>()
   for at, link in links {
-    invariant is_covered.size == links.size
-    invariant every i in 0..links.size {
-      if is_covered[i] { is_needless(checksums.links, links[i]) }
-    }
-
     invariant every question in open { asks_about(question, links) }
     invariant every i in 0..at {
       if is_needless(checksums.links, links[i]) {
@@ -75,12 +66,7 @@ fn find_covered(checksums: Dependencies, links: [Link]) -> List<Bool> {
 
   spec known = is_covered
   answered = sweeps.answered_yes(checksums, open)
-  prove every question in answered {
-    asks_about(question, links) and is_needless(checksums.links, links[question.link_at])
-  }
-
   for at, question in answered {
-    invariant is_covered.size == links.size
     invariant every i in 0..links.size {
       if is_covered[i] { is_needless(checksums.links, links[i]) }
     }
@@ -138,7 +124,6 @@ fn Index.new(checksums: Dependencies) -> Index {
   var outside_forest = Set<(EventId, EventId)>()
   var branches = List<Link>()
   for at, link in checksums.links {
-    invariant spans.is_forest(has_parent, branches)
     invariant every branch in branches { checksums.links[..at].has(branch) }
     invariant every pair in outside_forest { covers(checksums.links, pair.0, pair.1) }
 

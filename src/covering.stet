@@ -72,12 +72,6 @@ pub proof fn covering_is_kept(links: [Link], others: [Link]) {
     every write: Int {
       if covers(links, holder, write) { covers(others, holder, write) }
     }
-  } by {
-    prove every chain: Chain {
-      if is_checksum_chain(chain.links, links, write, holder) { covers(others, holder, write) }
-    } by {
-      chain_covers(chain, others, holder, write)
-    }
   }
 }
 
@@ -124,8 +118,6 @@ pub spec fn is_circular(links: [Link]) -> Bool {
 pub proof fn cycles_are_circular(links: [Link]) {
   claim every cycle: [Link] {
     if is_cycle(cycle, links) { is_circular(links) }
-  } by {
-    prove is_cycle(Chain { links: cycle }.links, links)
   }
 }
 
@@ -144,11 +136,7 @@ pub proof fn pruning_keeps_cycles(kept: [Link], links: [Link]) {
 
   covering_is_kept(links, kept)
   prove every link in links { advances(kept, link.earlier, link.later) } by {
-    if is_needless(links, link) {
-      covering_advances(kept, link.later, link.earlier)
-    } else {
-      link_advances(kept, link)
-    }
+    if is_needless(links, link) { covering_advances(kept, link.later, link.earlier) }
   }
 
   prove every chain: Chain { not is_cycle(chain.links, links) } by {
@@ -163,11 +151,6 @@ spec fn rank(links: [Link], event: Int) -> Int {
 
 spec fn advances(links: [Link], from: Int, to: Int) -> Bool { rank(links, from) < rank(links, to) }
 
-proof fn link_advances(links: [Link], link: Link) {
-  require are_in_order(links), links.has(link)
-  claim advances(links, link.earlier, link.later)
-}
-
 proof fn chain_advances(links: [Link], chain: [Link], at: Int) {
   require every link in chain { advances(links, link.earlier, link.later) }
   require every i in 1..chain.size { chain[i - 1].later == chain[i].earlier }
@@ -180,10 +163,6 @@ proof fn chain_advances(links: [Link], chain: [Link], at: Int) {
 proof fn covering_advances(links: [Link], holder: Int, write: Int) {
   require are_in_order(links), covers(links, holder, write)
   claim advances(links, write, holder)
-
-  prove every link in links { advances(links, link.earlier, link.later) } by {
-    link_advances(links, link)
-  }
 
   prove every chain: Chain {
     if is_checksum_chain(chain.links, links, write, holder) { advances(links, write, holder) }

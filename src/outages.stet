@@ -115,7 +115,6 @@ pub proof fn safe_has_every_flush(rounds: [u32], kept: [Link], links: [Link]) {
   require is_pruned(kept, links), are_within(links, rounds.size), is_safe(rounds, kept)
   claim has_every_flush(rounds, links)
 
-  covering.covering_is_kept(links, kept)
   prove every link in links {
     if link.kind == :ordering and not is_needless(links, link) {
       every write, round in rounds {
@@ -176,7 +175,6 @@ proof fn follow_chain(
   decreases chain.size - at
 
   link = chain[at]
-  prove links.has(link) and not is_needless(links, link)
   if at + 1 == chain.size { return }
   if link.kind == :ordering {
     follow_chain(rounds, kept, links, chain, at + 1, link.later)

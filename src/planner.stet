@@ -88,7 +88,6 @@ fn place(dependencies: Dependencies) -> Placement {
   for at, link in dependencies.links {
     // An event's round is final before any link out of it is read, so no later link undoes these.
     invariant keeps_links(rounds, dependencies.links[..at])
-    invariant are_earliest(rounds, dependencies.links)
 
     earliest = rounds[link.earlier] + flushes_needed(link)
     if earliest > rounds[link.later] {

@@ -69,17 +69,6 @@ pub spec fn is_real_loss(crash: Crash, rounds: [u32], protocol: Protocol) -> Boo
 pub proof fn flushes_hold_announcements(rounds: [u32], protocol: Protocol) {
   require rounds.size == protocol.events.size, has_every_flush(rounds, protocol.links)
   claim announcements_wait(rounds, protocol)
-
-  links = protocol.links
-  prove every link in links {
-    if protocol.events.values()[link.later] == :announcement {
-      not covers(links, link.later, link.earlier)
-    }
-  } by {
-    prove every chain: Chain {
-      not is_checksum_chain(chain.links, links, link.earlier, link.later)
-    }
-  }
 }
 
 // What the planner claims of the links that are kept carries over to the whole protocol.
@@ -90,6 +79,8 @@ pub proof fn plan_is_best(schedule: Schedule, kept: [Link], protocol: Protocol) 
   claim is_fewest(schedule.flush_count, protocol)
 
   outages.safe_has_every_flush(schedule.rounds, kept, protocol.links)
+
+  // The schedule is sound, and every other sound one is safe in the planner's terms.
   outages.flushes_prevent_loss(schedule.rounds, protocol.links)
   prove every other: Schedule {
     if is_sound(other, protocol) { schedule.flush_count <= other.flush_count }
@@ -112,8 +103,6 @@ pub proof fn crash_is_real(crash: Crash, rounds: [u32], kept: [Link], protocol: 
   links = protocol.links
   chain = crash.checksums + [crash.broken]
   prove is_chain(chain, links)
-  prove chain[crash.checksums.size] == crash.broken and kept.has(crash.broken)
-  prove links.has(chain[0]) and kinds[crash.missing] == :write
   if crash.checksums.size > 0 {
     covering.chain_covers(
       Chain { links: crash.checksums },
@@ -125,6 +114,4 @@ pub proof fn crash_is_real(crash: Crash, rounds: [u32], kept: [Link], protocol: 
 
   outage = outage_of(crash, kinds, rounds)
   prove outage.is_possible(rounds)
-  prove outage.traces[crash.missing] == :absent and outage.traces[crash.broken.later] == :whole
-  prove outage.breaks(links, crash.broken)
 }

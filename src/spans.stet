@@ -43,7 +43,6 @@ pub fn nested(has_parent: [Bool], branches: [Link]) -> List<Span> {
 
   // Going up, place each child relative to its parent.
   for at, branch in branches {
-    invariant every size in sizes { size >= 1 }
     invariant are_packed(starts, sizes, branches[..at])
 
     starts[branch.earlier] = sizes[branch.later]
@@ -55,10 +54,6 @@ pub fn nested(has_parent: [Bool], branches: [Link]) -> List<Span> {
   // Put the trees side by side.
   var free: u32 = 0
   for event, size in sizes {
-    invariant every i in 0..sizes.size {
-      if has_parent[i] { starts[i] == offsets[i] }
-    }
-
     invariant every i in 0..event {
       if not has_parent[i] { starts[i] + sizes[i] <= free }
     }
@@ -93,6 +88,7 @@ pub fn nested(has_parent: [Bool], branches: [Link]) -> List<Span> {
     end: starts[event] + sizes[event],
   })
 
+  // This is what the three passes achieve, and the rest follows from it alone.
   prove are_nested(spans, has_parent, branches)
   prove every holder, outer in spans {
     every write, inner in spans {

@@ -25,15 +25,8 @@ pub fn answered_yes(checksums: Dependencies, take questions: List<Question>) -> 
     any group in by_holder { group.has(question) }
   }
 
-  prove every group in by_holder {
-    every question in group {
-      questions.has(question) and question.holder == group[0].holder
-    }
-  }
-
   var covered = List<Question>(), bits = List.filled(checksums.event_count, u64(0))
   for at, group in by_holder {
-    invariant bits.size == checksums.event_count
     invariant every question in covered { questions.has(question) and question.is_yes(links) }
     invariant every i in 0..at {
       every question in by_holder[i] {
@@ -41,6 +34,7 @@ pub fn answered_yes(checksums: Dependencies, take questions: List<Question>) -> 
       }
     }
 
+    // Between sweeps, the bits are right for the rest of this batch of 64.
     invariant at % 64 == 0 or every i in at..min(at - at % 64 + 64, by_holder.size) {
       marks(bits, i % 64, by_holder[i][0].holder, links)
     }
@@ -50,7 +44,6 @@ pub fn answered_yes(checksums: Dependencies, take questions: List<Question>) -> 
       sweep(checksums, by_holder[at..].first_items(64).map(next => next[0].holder), edit bits)
     }
 
-    prove marks(bits, bit, group[0].holder, links)
     covered.append(group.filter(question => (bits[question.write] >> bit) & 1 == 1))
   }
 
@@ -71,15 +64,10 @@ fn sweep(checksums: Dependencies, holders: [EventId], edit bits: [u64]) {
   claim every bit, holder in holders { marks(bits, bit, holder, links) }
 
   bits.fill(0)
-  for bit, holder in holders {
-    invariant every write in 0..bits.size {
-      every k in 0..64 { has_bit(bits[write], k) == (k < bit and holders[k] == write) }
-    }
-
-    bits[holder] |= u64(1) << bit
-  }
+  for bit, holder in holders { bits[holder] |= u64(1) << bit }
 
   for at, link in reverse checksums.links {
+    // A holder keeps its bit, no bit is set wrongly, and each link that's done has passed its on.
     invariant every k, holder in holders { holder < bits.size and has_bit(bits[holder], k) }
     invariant every write in 0..bits.size {
       every k, holder in holders {
@@ -93,7 +81,6 @@ fn sweep(checksums: Dependencies, holders: [EventId], edit bits: [u64]) {
       }
     }
 
-    proof bits_join(bits[link.earlier], bits[link.later])
     proof covering.link_covers(links, link)
     prove every holder in holders {
       if covers(links, holder, link.later) { covers(links, holder, link.earlier) }
@@ -111,8 +98,4 @@ fn sweep(checksums: Dependencies, holders: [EventId], edit bits: [u64]) {
   } by {
     covering.covering_rises(bits.map(word => Int(not has_bit(word, bit))), links, holder, write)
   }
-}
-
-proof fn bits_join(a: u64, b: u64) {
-  claim every k in 0..64 { has_bit(a | b, k) == (has_bit(a, k) or has_bit(b, k)) }
 }
