@@ -37,7 +37,8 @@ pub fn Model.random(edit rng: Rng) -> Model {
     pool = if is_wild or keyword == "announce" { names[..] } else { names[..at] }
     if pool.is_empty() { continue }
 
-    earlier = rng.sample(pool, min(rng.between(1, 2), pool.size))
+    most = if rng.chance(0.25) { pool.size } else { min(2, pool.size) }
+    earlier = rng.sample(pool, rng.between(1, most))
     later = if keyword == "announce" {
       announcement_names[world.announcements.size]
     } else {

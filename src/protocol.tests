@@ -22,6 +22,15 @@ test "each statement becomes events and links" {
   expect protocol.remark(protocol.links[2]) is none
 }
 
+test "a long statement links every write that it names" {
+  count = 1000
+  names = List.filled_by(count, id => "w{id}").join(" ")
+  statement =
+    each("need {names} before z", "checksum z covers {names}", "announce ok after {names}")
+  protocol = Protocol.parse("write {names} z\n{statement}")
+  expect protocol.links.map(link => link.earlier) == List.filled_by(count, id => u32(id))
+}
+
 test "tabs, CR LF, a byte order mark and other alphabets are accepted" {
   protocol = Protocol.parse("\u{feff}write\tdonnées log[0]\r\nneed données before log[0]\r\n")
   expect protocol.events.keys() == ["données", "log[0]"] and protocol.links.size == 1
@@ -33,14 +42,22 @@ table Slip   | statement: Str               | message: Str {
   no_names   | "write"                      | "expected `write NAME...`"
   repeated   | "write a"                    | "`a` is declared twice"
   reserved   | "write c before d"           | "`before` can't be a name"
+  as_after   | "write after"                | "`after` can't be a name"
+  as_covers  | "write covers"               | "`covers` can't be a name"
+  as_flush   | "announce flush after a"     | "`flush` can't be a name"
   comma      | "write c, d"                 | "`c,` can't be a name"
   unknown    | "need a before c"            | "`c` hasn't been declared"
   no_earlier | "need before b"              | "expected `need WRITE... before WRITE`"
   two_later  | "need a before a b"          | "expected `need WRITE... before WRITE`"
   wrong_kind | "need ok before b"           | "`ok` is an announcement, not a write"
+  as_later   | "need a before ok"           | "`ok` is an announcement, not a write"
+  as_holder  | "checksum ok covers a"       | "`ok` is an announcement, not a write"
+  as_covered | "checksum a covers ok"       | "`ok` is an announcement, not a write"
+  as_awaited | "announce done after ok"     | "`ok` is an announcement, not a write"
   no_covered | "checksum a covers"          | "expected `checksum WRITE covers WRITE...`"
   no_awaited | "announce done"              | "expected `announce NAME after WRITE...`"
   escape     | "need a before b: \u{1b}[2J" | "there's a control character"
+  c1_escape  | "write c\u{9b}2J"            | "there's a control character"
 }
 
 test "a mistake is reported with its line" {
