@@ -64,16 +64,29 @@ The simulated disk caches each write, and may store cached writes at any time an
 Either file can be `-`, for standard input. The exit code is 0 for a plan or a safe schedule, 1 for a cycle or a losing crash, 2 for input that can't be used, and 3 if output was lost.
 
 ## What's proved
-The proofs are about the requirements that remain once checksums have dropped theirs, and about the answers before they're put into words. Their terms are in src/rules.stet.
-- In a plan, every ordering has a flush between its two ends. So has each write that the earlier end's checksum covers.
-- The chain of reasons is made of the protocol's own requirements, each leading to the next, with one ordering for each flush. No safe schedule has fewer flushes.
-- A crash example keeps every flushed write and has none that wasn't yet issued. In it, a write is on the disk or success is announced, while a write that it waits for is missing.
-- If no crash is found, every ordering has its flush, as in a plan.
-- Each requirement is either kept or listed as dropped.
+The proofs start from the protocol and the schedule as they were parsed, with nothing dropped. They end at the facts that each command hands to its report, and say which report it returns. The claims are in src/commands.stet, and their terms are in src/promises.stet, src/outages.stet and src/covering.stet.
 
-**Checked on every call:** each step of a reported cycle is one of the protocol's requirements, and the last leads back to the first.
+A *crash* here is a power cut at any point. It keeps every flushed write, has none that wasn't yet issued, and may keep, lose or tear each cached one. It *loses* if a write has reached the disk, even torn, or success has been announced, while something that it waits for isn't intact. A write with a checksum of what it waits for only counts if recovery accepts it. That recovery ignores a write whose checksum fails is an assumption about your system (see NOTES.md).
 
-**Only tested:** that checksums drop exactly the right orderings, the parsing, the printing, how the commands join those steps, and that the program ends without a panic. On small random protocols, the printed answers are read back and judged by a model that tries every crash, torn writes included, and every shorter schedule.
+- An ordering is dropped just when its later write's checksum covers the earlier one, directly or through other checksums. The plan lists exactly those.
+- In a plan, every other ordering has a flush between its two ends. So has each write that the earlier end's checksum covers. No checksum excuses an announcement from waiting.
+- No crash makes a plan lose, on any ordering, dropped or not. Every schedule with fewer flushes has a crash that loses.
+- The chain of reasons is made of the protocol's own requirements, each leading to the next, with one ordering for each flush and none that was dropped.
+- Circular requirements get the report of a cycle from both commands, and never a schedule or a verdict.
+- Otherwise, `check` calls a schedule safe just when no crash loses. Its two numbers are the schedule's own flushes, and the fewest that a safe schedule can have.
+- A crash example is a possible crash, and it breaks the ordering that it cites.
+- The planner puts each event in the earliest round that the remaining requirements allow, if no checksum goes ahead of what it covers. This is claimed in src/planner.stet, and not of the command.
+- Once the input is parsed, both commands come to an end, with an answer or a panic.
+
+**Checked on every call:** each step of a reported cycle is one of the protocol's requirements, and the last leads back to the first. If the graph library ever found a false cycle, the program would panic and not print it.
+
+**Only tested:**
+- That the parsers read the text as it's meant. All that's proved is that links name declared events, that only writes are waited for or hold checksums, and that a schedule has a round for each event.
+- The wording of the reports, including the printed schedule and the line at which the power fails, and the files and exit codes.
+- Which crash is shown, and where a cycle begins.
+- That the program doesn't panic.
+
+On random protocols of up to six writes and three announcements, the printed answers are read back and judged by a model that tries every crash, torn writes included, and every shorter schedule.
 
 ## Speed
 A chain of a million writes takes about 0.3 s and 200 MB to plan, and 0.5 s to check. The work is linear unless several checksums cover the same writes. Then it can be quadratic: two chained logs over the same blocks, with a million writes in all, take about 5 s. Each file can be up to 2 GiB.
