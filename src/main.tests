@@ -162,3 +162,16 @@ test "a plan checks as safe, and a spare flush is pointed out" with scenarios {
       == CommandResult { stdout: "{safe} It has 3 flushes, where 2 would do.\n" }
   })
 }
+
+test "a colon or a # inside a name doesn't hide the rest of its line" with scenarios {
+  (name, message) = each(
+    ("inode:7", "a name can't hold a colon, and a reason needs a space after its colon"),
+    ("page#1", "a name can't hold a `#`, and a comment needs a space before its `#`"),
+  )
+
+  protocol = "write log {name}\nannounce ok after {name} log"
+  announces_too_soon = "write {name}\nflush\nannounce ok\nwrite log"
+  with_tool(() => {
+    expect run_check(protocol, announces_too_soon) == refusal("protocol:1: {message}")
+  })
+}
