@@ -11,7 +11,7 @@
 | `checksum C covers A B ...` | C holds a checksum of A and B, and recovery ignores C unless it accepts both. So C needn't wait for them, or for what they cover, but whatever waits for C does. |
 | `announce NAME after A B ...` | Success is announced only once A and B are durable. There can be several announcements. |
 
-A statement can end with `: a reason`, which the explanations quote. `#` begins a comment. This is examples/wal.protocol:
+A statement can end with `: a reason`, which the explanations quote. `#` begins a comment. A name can hold neither, so `inode:7` and `page#1` are refused. This is examples/wal.protocol:
 
     # One transaction in a write-ahead log, whose checksums are chained.
     write frame1 frame2 commit page1 page2 log-reset

@@ -17,18 +17,38 @@ pub fn each_statement(text: Str, handle: fn(Statement) fails Mistake) {
   var words = List<Str>(), line: u32 = 0
   for whole_line in text.trim_prefix(byte_order_mark).split('\n') {
     line += 1
-    (code, _) = whole_line.trim_suffix("\r").cut('#')
+    content = whole_line.trim_suffix("\r")
+    (code, _) = content.cut('#')
     if not is_printable(code) {
       fail Mistake { line, message: "there's a control character" }
     }
 
     (head, remark) = code.cut(':')
+    refuse_cut_name(content, head.size, line)
     words.clear()
     for word in head.words() { words.push(word) }
     if words.first() is some(keyword) {
       handle(Statement { line, keyword, words: words[1..], remark: (remark else "").trim() })
     } else if remark is not none {
       fail Mistake { line, message: "expected a statement before the colon" }
+    }
+  }
+}
+
+// A statement's words end at `end`. If that's inside a name such as `inode:7` or `page#1`, the rest
+// of the line would pass for a remark or a comment, and its requirements would be lost.
+fn refuse_cut_name(content: [u8], end: Size, line: u32) {
+  if content[end..] is [':', next, ..] and not next.is_space() {
+    fail Mistake {
+      line,
+      message: "a name can't hold a colon, and a reason needs a space after its colon",
+    }
+  }
+
+  if content[end..] is ['#', ..] and content[..end] is [.., previous] and not previous.is_space() {
+    fail Mistake {
+      line,
+      message: "a name can't hold a `#`, and a comment needs a space before its `#`",
     }
   }
 }
