@@ -175,3 +175,12 @@ test "a colon or a # inside a name doesn't hide the rest of its line" with scena
     expect run_check(protocol, announces_too_soon) == refusal("protocol:1: {message}")
   })
 }
+
+test "a carriage return after a comment doesn't hide what follows it" with scenarios {
+  with_tool(() => {
+    expect run_check("write a b\n# The log goes first.\rneed a before b\n", "write a b")
+      == refusal("protocol:2: there's a control character")
+    expect run_command("plan -", input: journal.replace("\n", "\r"))
+      == refusal("-:1: there's a control character")
+  })
+}
