@@ -37,3 +37,53 @@ test "a reason or a comment that's set apart from the names is accepted" {
   protocol = Protocol.parse("#note\nwrite a b{ending}{each("", "\n", "\r\n")}")
   expect protocol.events.keys() == ["a", "b"]
 }
+
+// Unicode's line breaks, and what takes a terminal's cursor back over a comment's `#`.
+table Break       | text: Str {
+  line_feed       | "\n"
+  cr_lf           | "\r\n"
+  carriage_return | "\r"
+  vertical_tab    | "\u{b}"
+  form_feed       | "\u{c}"
+  next_line       | "\u{85}"
+  line_separator  | "\u{2028}"
+  paragraph       | "\u{2029}"
+  backspace       | "\u{8}"
+  first_column    | "\u{1b}[G"
+}
+
+// Tries a break ahead of each line in turn, with and without a comment before it.
+fn interrupted(text: Str, ending: Break) -> List<Text> {
+  lines = text.lines()
+  ["", " # note", "\n#", " # é"].flat_map(comment => List.filled_by(lines.size, at => {
+    "{lines[..at].join("\n")}{comment}{ending.text}{lines[at..].join("\n")}"
+  }))
+}
+
+const statements = "write a b\nneed a before b\nannounce ok after b"
+
+test "whatever looks like a line of a protocol is read as one, or is refused" {
+  ending = each(Break.all)
+  for text in interrupted(statements, ending) {
+    protocol = Protocol.parse(text) catch _ {
+      expect ending is not :line_feed | :cr_lf
+      continue
+    }
+
+    expect protocol.events.keys() == ["a", "b", "ok"]
+    expect protocol.links.map(link => (link.earlier, link.later)) == [(0, 1), (1, 2)]
+  }
+}
+
+test "whatever looks like a line of a schedule is read as one, or is refused" {
+  protocol = Protocol.parse(statements)
+  ending = each(Break.all)
+  for text in interrupted("write a b\nflush\nannounce ok", ending) {
+    written = HandWritten.parse(text, protocol) catch _ {
+      expect ending is not :line_feed | :cr_lf
+      continue
+    }
+
+    expect written.schedule.rounds == [0, 0, 1]
+  }
+}
