@@ -21,6 +21,6 @@
 - "X before C" stays if C doesn't cover X, even when X also comes before something that C covers.
 - A name is any word without a comma, colon or `#`, other than `before`, `after`, `covers` and `flush`. A block that's written twice needs two names.
 - A reason's colon needs a space or a tab after it, and a `#` needs one between it and a statement's words. Inside a reason, any `#` begins a comment, so `see bug #123` is quoted as `see bug`.
-- Input has to be UTF-8, with no control characters but tabs outside its comments. Only the first mistake is reported.
+- Input has to be UTF-8, and its lines end in LF or CR LF. Other line breaks, marks that change the text's direction and control characters but tabs are refused, even in a comment. Only the first mistake is reported.
 - A schedule that leaves out or repeats a write or an announcement is refused as bad input, and gets no crash.
 - The crash that's shown comes at the end of the earliest round that can lose, breaks the earliest line that it can, and loses at most one cached write.

@@ -18,11 +18,11 @@ pub fn each_statement(text: Str, handle: fn(Statement) fails Mistake) {
   for whole_line in text.trim_prefix(byte_order_mark).split('\n') {
     line += 1
     content = whole_line.trim_suffix("\r")
-    (code, _) = content.cut('#')
-    if not is_printable(code) {
+    if not is_printable(content) {
       fail Mistake { line, message: "there's a control character" }
     }
 
+    (code, _) = content.cut('#')
     (head, remark) = code.cut(':')
     refuse_cut_name(content, head.size, line)
     words.clear()
@@ -56,7 +56,8 @@ fn refuse_cut_name(content: [u8], end: Size, line: u32) {
 const plain_ascii = ascii_set_where(c => c is ' '..='~' | '\t')
 
 // Names and remarks are printed back, so they mustn't hold anything that a terminal would act on.
-fn is_printable(code: Str) -> Bool {
-  code.bytes.skip(0, plain_ascii) == code.size
-    or code.chars.all(c => c == '\t' or not c.is_unsafe_to_print())
+// Nor may a comment, where a lone CR would make the rest look like a statement.
+fn is_printable(content: Str) -> Bool {
+  content.bytes.skip(0, plain_ascii) == content.size
+    or content.chars.all(c => c == '\t' or not c.is_unsafe_to_print())
 }
