@@ -177,3 +177,10 @@ test "damaged input gets an answer or a refusal, and no panic or hang" (position
     _ = check(intact, HandWritten.parse(schedule, intact)) catch _ {}
   })
 }
+
+test "a long name isn't printed again for each ordering that its checksum drops" {
+  holder = "c".repeat(1000)
+  writes = List.filled_by(1000, id => "w{id}").join(" ")
+  text = "write {writes} {holder}\nchecksum {holder} covers {writes}\nneed {writes} before {holder}"
+  expect plan(Protocol.parse(text)).text.size <= text.size
+}
