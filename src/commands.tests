@@ -184,3 +184,32 @@ test "a long name isn't printed again for each ordering that its checksum drops"
   text = "write {writes} {holder}\nchecksum {holder} covers {writes}\nneed {writes} before {holder}"
   expect plan(Protocol.parse(text)).text.size <= text.size
 }
+
+// Makes one word very long, and has each requirement name its first write many times over.
+fn stretched(text: Str, long_word: Str) -> Text {
+  lines = text.replace(":", " :").lines().map(line => {
+    var words = line.words().map(word => word.repeat(if word == long_word { 500 } else { 1 }))
+    if line.starts_with("need") { words[1] = "{words[1]} ".repeat(100) }
+    if words.has("covers") or words.has("after") { words[3] = "{words[3]} ".repeat(100) }
+    words.join(" ")
+  })
+
+  lines.join("\n")
+}
+
+test "no answer is much longer than its protocol, whichever word is long" (seed: u64) {
+  var rng = random.new(seed)
+  world = Model.random(edit rng)
+  steps = random_steps(world, Protocol.parse(world.description()), edit rng)
+  schedule = steps.map(step => statement(world, step)).join("\n")
+
+  // This is room for the sentences around the names, in a protocol of up to nine events.
+  wording = 1000
+  for long_word in world.events() + ["why"] {
+    text = stretched(world.description(), long_word)
+    protocol = Protocol.parse(text)
+    written = HandWritten.parse(stretched(schedule, long_word), protocol)
+    expect plan(protocol).text.size <= 3 * text.size + wording
+    expect check(protocol, written).text.size <= 3 * text.size + wording
+  }
+}
