@@ -40,8 +40,7 @@ A statement can end with `: a reason`, which the explanations quote. `#` begins 
     #   flush 2: page1 must be durable before log-reset begins (line 10): the log is the only good copy
 
     # Dropped, because the later write's checksum covers the earlier one:
-    #   frame1 before commit (line 4)
-    #   frame2 before commit (line 4)
+    #   frame1 frame2 before commit (line 4)
 
 Circular requirements get a cycle in place of a schedule.
 

@@ -68,8 +68,11 @@ fn expect_right_plan(world: Model) {
   needless =
     world.rules.filter(rule => not rule.is_checksum and world.covers(rule.later, rule.earlier))
   expect chain.count(rule => not rule.is_checksum and not needless.has(rule)) == flushes
-  expect (answer.text.cut_text("the earlier one:\n").1 else "")
-    == needless.map(rule => "#   {rule.earlier} before {rule.later} (line {rule.line})\n").join("")
+  statements = needless.group_by(rule => rule.line).map((line, group) => {
+    "#   {group.map(rule => rule.earlier).join(" ")} before {group[0].later} (line {line})\n"
+  })
+
+  expect (answer.text.cut_text("the earlier one:\n").1 else "") == statements.join("")
 }
 
 // Half of these are near misses: a planned schedule with up to two spare flushes and one step

@@ -28,9 +28,10 @@ pub fn plan(protocol: Protocol, found: Plan, dropped: [Link]) -> Text {
     out.add("\n# Dropped, because the later write's checksum covers the earlier one:\n")
   }
 
-  for link in dropped {
-    earlier = protocol.name(link.earlier)
-    out.add("#   {earlier} before {protocol.name(link.later)} (line {link.line})\n")
+  // A statement's orderings share a line, so that its later write is only named once.
+  for group in dropped.chunks_by(link => (link.line, link.later)) {
+    earlier = group.map(link => protocol.name(link.earlier)).join(" ")
+    out.add("#   {earlier} before {protocol.name(group[0].later)} (line {group[0].line})\n")
   }
 
   out
