@@ -162,6 +162,23 @@ fn expect_losing_crash(world: Model, steps: [Text], answer: Answer) {
   expect listed(answer, "lost from the cache:").all(write => write == missing)
 }
 
+// The model's protocols are too small to show a list or a number that's cut short.
+test "a plan and a crash name every write of a wide round" {
+  writes = List.filled_by(1000, id => "w{id}").join(" ")
+  protocol = Protocol.parse("write a {writes}\nannounce ok after a")
+  expect plan(protocol).text.contains("\nwrite a {writes}\n")
+
+  answer = check(protocol, HandWritten.parse("write a {writes}\nannounce ok", protocol))
+  expect answer.text.contains("on disk, though not flushed: {writes}\n")
+}
+
+test "a safe verdict gives both of its numbers in full" {
+  chain = List.filled_by(1000, id => "write w{id + 1}\nneed w{id} before w{id + 1}").join("\n")
+  protocol = Protocol.parse("write w0\n{chain}")
+  answer = check(protocol, HandWritten.parse("{plan(protocol).text}flush", protocol))
+  expect answer.text.ends_with("It has 1,001 flushes, where 1,000 would do.\n")
+}
+
 const wal: [u8] = embed "../examples/wal.protocol"
 
 // Changes one byte, or cuts the text off there.

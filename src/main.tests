@@ -184,3 +184,10 @@ test "a carriage return after a comment doesn't hide what follows it" with scena
       == refusal("-:1: there's a control character")
   })
 }
+
+test "the protocol can be the file that check takes from standard input" with scenarios {
+  with_tool(() => {
+    write_file("schedule", faulty_journal)
+    expect run_command("check - schedule", input: journal) == run_check(journal, faulty_journal)
+  })
+}

@@ -8,6 +8,12 @@ test "an event's round is the number of flushes before it" {
   }
 }
 
+test "a line can make several announcements, and any line can give a reason" {
+  protocol = Protocol.parse("write a\nannounce ok after a\nannounce done after a")
+  written = HandWritten.parse("write a: why\nflush: why\nannounce ok done: why", protocol)
+  expect written.schedule == Schedule { rounds: [0, 1, 1], flush_count: 1 }
+}
+
 type EarlyRound = u32 where it <= 3
 
 test "a schedule reads back as it was printed" (rounds: [EarlyRound; 4]) {

@@ -33,7 +33,8 @@ test "no statement takes an undeclared name for the one that it begins with" {
 }
 
 test "a reason or a comment that's set apart from the names is accepted" {
-  ending = each(":", ": why", " :\twhy", ": at 0:7", ": # note", " #note", "\t# a:b", " #")
+  ending =
+    each(":", ": why", " :\twhy", ": at 0:7", ": # note", " #note", "\t# a:b", " #", " ## a #")
   protocol = Protocol.parse("#note\nwrite a b{ending}{each("", "\n", "\r\n")}")
   expect protocol.events.keys() == ["a", "b"]
 }

@@ -34,6 +34,10 @@ grep -vx 'flush  # 999999' planned > faulty
 expect 1 'Unsafe. The protocol says:' check chain faulty
 expect_count 1 "Then w1000000 is on the disk, but w999999 isn't"
 
+# A reader that stops early ends the program quietly, but not with success.
+{ "$PROGRAM" plan chain 2> err || echo $? > code; } | head -n 1 > out
+[ "$(cat code err)" = 141 ] || { echo "a closed pipe gave: $(cat code err)"; exit 1; }
+
 # The same chain, closed into a ring.
 { cat chain; echo "need w$size before w1"; } > ring
 expect 1 'No schedule is possible, because these requirements form a cycle:' plan ring
@@ -60,3 +64,8 @@ awk -v n=$((size / 30)) 'BEGIN {
 }' > mirrored
 expect 0 '# 1 flush, the fewest possible.' plan mirrored
 expect_count $((size / 30 * 2)) '^#   d[0-9]* before'
+
+# A file that's one byte over the limit. It's sparse, so it takes no room on the disk.
+dd if=/dev/null of=huge bs=1 seek=$(((1 << 31) + 1)) 2> /dev/null
+expect 2 '' plan huge 2> err
+grep -q 'too large' err || { echo "a file over 2 GiB gave: $(cat err)"; exit 1; }
