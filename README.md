@@ -60,18 +60,18 @@ A schedule has `write`, `flush` and `announce` lines, so a printed plan is one t
 
 The simulated disk caches each write, and may store cached writes at any time and in any order. A flush stores them all, and a power cut loses those that are left. For a safe schedule, `check` says whether fewer flushes would do.
 
-Either file can be `-`, for standard input. The exit code is 0 for a plan or a safe schedule, 1 for a cycle or a losing crash, 2 for input that can't be used, and 3 if output was lost.
+Either file can be `-`, for standard input. The exit code is 0 for a plan or a safe schedule, 1 for a cycle or a losing crash, 2 for input that can't be used, and 3 if output was lost. If the reader closes the pipe, as `head` does, it's 141.
 
 ## What's proved
 The proofs start from the protocol and the schedule as they were parsed, with nothing dropped. They end at the facts that each command hands to its report, and say which report it returns. The claims are in src/commands.stet, and their terms are in src/promises.stet, src/outages.stet and src/covering.stet.
 
-A *crash* here is a power cut at any point. It keeps every flushed write, has none that wasn't yet issued, and may keep, lose or tear each cached one. It *loses* if a write has reached the disk, even torn, or success has been announced, while something that it waits for isn't intact. A write with a checksum of what it waits for only counts if recovery accepts it. That recovery ignores a write whose checksum fails is an assumption about your system (see NOTES.md).
+A *crash* here is a power cut at any point. It keeps every flushed write, has none that wasn't yet issued, and may keep, lose or tear each cached one. It *loses* if a write has reached the disk, even torn, or success has been announced, while a write that it waits for isn't intact, or anything that this write covers isn't. If an ordering's later write covers its earlier one, the later write only counts for that ordering if recovery accepts it. That recovery ignores a write whose checksum fails is an assumption about your system (see NOTES.md).
 
 - An ordering is dropped just when its later write's checksum covers the earlier one, directly or through other checksums. The plan lists exactly those.
 - In a plan, every other ordering has a flush between its two ends. So has each write that the earlier end's checksum covers. No checksum excuses an announcement from waiting.
 - No crash makes a plan lose, on any ordering, dropped or not. Every schedule with fewer flushes has a crash that loses.
 - The chain of reasons is made of the protocol's own requirements, each leading to the next, with one ordering for each flush and none that was dropped.
-- Circular requirements get the report of a cycle from both commands, and never a schedule or a verdict.
+- Circular requirements get the report of a cycle from both commands, and never a schedule or a verdict. Checksums count as requirements here, so a ring of nothing but checksums is a cycle too, even if some schedule would never lose.
 - Otherwise, `check` calls a schedule safe just when no crash loses. Its two numbers are the schedule's own flushes, and the fewest that a safe schedule can have.
 - A crash example is a possible crash, and it breaks the ordering that it cites.
 - The planner puts each event in the earliest round that the remaining requirements allow, if no checksum goes ahead of what it covers. This is claimed in src/planner.stet, and not of the command.
@@ -88,4 +88,6 @@ A *crash* here is a power cut at any point. It keeps every flushed write, has no
 On random protocols of up to six writes and three announcements, the printed answers are read back and judged by a model that tries every crash, torn writes included, and every shorter schedule.
 
 ## Speed
-A chain of a million writes takes about 0.3 s and 200 MB to plan, and 0.5 s to check. The work is linear unless several checksums cover the same writes. Then it can be quadratic: two chained logs over the same blocks, with a million writes in all, take about 5 s. Each file can be up to 2 GiB.
+A chain of a million writes takes about 0.6 s and 200 MB to plan, and the same to check. The work is linear unless several checksums cover the same writes. Then it can be quadratic: two chained logs over the same blocks, with a million writes in all, take about 10 s, and a million writes that each cover two others at random take two minutes.
+
+Each file can be up to 2 GiB, but memory may run out sooner. An ordering takes about 65 bytes, so a protocol of one-letter names can need over 30 times its size.
