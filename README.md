@@ -11,6 +11,8 @@
 | `checksum C covers A B ...` | C holds a checksum of A and B, and recovery ignores C unless it accepts both. So C needn't wait for them, or for what they cover, but whatever waits for C does. |
 | `announce NAME after A B ...` | Success is announced only once A and B are durable. There can be several announcements. |
 
+**Don't declare a checksum on a write that recovery can't afford to ignore,** such as the only superblock. Its orderings after what it covers would be dropped, so a crash could leave it on the disk with a checksum that fails, and no good copy. There's no way to pin an ordering.
+
 A statement can end with `: a reason`, which the explanations quote. `#` begins a comment. A name can hold neither, so `inode:7` and `page#1` are refused. This is examples/wal.protocol:
 
     # One transaction in a write-ahead log, whose checksums are chained.
@@ -65,7 +67,7 @@ Either file can be `-`, for standard input. The exit code is 0 for a plan or a s
 ## What's proved
 The proofs start from the protocol and the schedule as they were parsed, with nothing dropped. They end at the facts that each command hands to its report, and say which report it returns. The claims are in src/commands.stet, and their terms are in src/promises.stet, src/outages.stet and src/covering.stet.
 
-A *crash* here is a power cut at any point. It keeps every flushed write, has none that wasn't yet issued, and may keep, lose or tear each cached one. It *loses* if a write has reached the disk, even torn, or success has been announced, while a write that it waits for isn't intact, or anything that this write covers isn't. If an ordering's later write covers its earlier one, the later write only counts for that ordering if recovery accepts it. That recovery ignores a write whose checksum fails is an assumption about your system (see NOTES.md).
+A *crash* here is a power cut at any point. It keeps every flushed write, has none that wasn't yet issued, and may keep, lose or tear each cached one. It *loses* if a write has reached the disk, even torn, or success has been announced, while a write that it waits for isn't intact, or anything that this write covers isn't. If an ordering's later write covers its earlier one, the later write only counts for that ordering if recovery accepts it. That recovery ignores a write whose checksum fails is an assumption about your system, and so is that ignoring it does no harm.
 
 - An ordering is dropped just when its later write's checksum covers the earlier one, directly or through other checksums. The plan lists exactly those.
 - In a plan, every other ordering has a flush between its two ends. So has each write that the earlier end's checksum covers. No checksum excuses an announcement from waiting.
