@@ -55,8 +55,20 @@ pub fn Schedule.format(self, protocol: Protocol) -> Text {
   out
 }
 
-// A schedule that was read from text, and the line on which each event appears there.
-pub data HandWritten { schedule: Schedule, lines: List<u32> }
+// How many events come before an event or a flush, in a schedule's text. So a flush at some
+// position is just ahead of the event at that position.
+pub type Position = u32
+
+pub data Flush { position: Position, line: u32 }
+
+// A schedule that was read from text, and where everything stands there.
+pub data HandWritten {
+  schedule: Schedule,
+  lines: List<u32>,           // By event.
+  positions: List<Position>,  // By event.
+  order: List<EventId>,       // By position.
+  flushes: List<Flush>,
+}
 
 // Reads a schedule, which has to have each of the protocol's events just once.
 pub fn HandWritten.parse(text: Str, protocol: Protocol) -> HandWritten {
@@ -65,7 +77,7 @@ pub fn HandWritten.parse(text: Str, protocol: Protocol) -> HandWritten {
   var draft = Draft { places: List.filled(protocol.events.size, none) }
   syntax.each_statement(text, statement => draft.add(statement, protocol))
 
-  var rounds = List<Round>(), lines = List<u32>()
+  var rounds = List<Round>(), lines = List<u32>(), positions = List<Position>()
   for event, found in draft.places {
     place = found else fail Mistake {
       line: none,
@@ -74,9 +86,11 @@ pub fn HandWritten.parse(text: Str, protocol: Protocol) -> HandWritten {
 
     rounds.push(place.round)
     lines.push(place.line)
+    positions.push(place.position)
   }
 
-  HandWritten { schedule: Schedule { rounds, flush_count: draft.flush_count }, lines }
+  schedule = Schedule { rounds, flush_count: u32(draft.flushes.size) }
+  HandWritten { schedule, lines, positions, order: take draft.order, flushes: take draft.flushes }
 }
 
 // Returns the line of the last event in a round, which mustn't be empty.
@@ -89,18 +103,19 @@ pub fn HandWritten.last_line(self, round: Round) -> u32 {
   last
 }
 
-type Place { round: Round, line: u32 }
+type Place { round: Round, line: u32, position: Position }
 
-type Draft { places: List<Place?>, flush_count: Round = 0 }
+type Draft { places: List<Place?>, order: List<EventId> = [], flushes: List<Flush> = [] }
   claim every found in @places {
-    if found is some(place) { place.round <= @flush_count }
+    if found is some(place) { place.round <= @flushes.size }
   }
 
 fn Draft.add(edit self, statement: Statement, protocol: Protocol) {
   match statement.keyword {
     "write" => @place(:write, statement, protocol)
     "announce" => @place(:announcement, statement, protocol)
-    "flush" if statement.words.is_empty() => @flush_count += 1
+    "flush" if statement.words.is_empty() =>
+      @flushes.push(Flush { position: u32(@order.size), line: statement.line })
     "flush" => fail statement.mistake("a flush covers the whole disk, so it takes no names")
     else =>
       fail statement.mistake("expected write, flush or announce, but found `{statement.keyword}`")
@@ -115,6 +130,12 @@ fn Draft.place(edit self, kind: EventKind, statement: Statement, protocol: Proto
       fail statement.mistake("`{name}` is already on line {place.line}")
     }
 
-    @places[event] = Place { round: @flush_count, line: statement.line }
+    @places[event] = Place {
+      round: u32(@flushes.size),
+      line: statement.line,
+      position: u32(@order.size),
+    }
+
+    @order.push(event)
   }
 }

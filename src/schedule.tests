@@ -5,7 +5,20 @@ test "an event's round is the number of flushes before it" {
   expect HandWritten.parse(text, sample()) == HandWritten {
     schedule: Schedule { rounds: [1, 1, 3, 3], flush_count: 4 },
     lines: [3, 2, 7, 6],
+    positions: [1, 0, 3, 2],
+    order: [1, 0, 3, 2],
+    flushes: [
+      Flush { position: 0, line: 1 },
+      Flush { position: 2, line: 4 },
+      Flush { position: 2, line: 5 },
+      Flush { position: 4, line: 8 },
+    ],
   }
+}
+
+test "the events of a line are in order from left to right" {
+  written = HandWritten.parse("write c a b\nannounce ok", sample())
+  expect written.order == [2, 0, 1, 3] and written.positions == [1, 2, 0, 3]
 }
 
 test "a line can make several announcements, and any line can give a reason" {
