@@ -1,9 +1,10 @@
 // Finds a crash in which a schedule breaks one of the protocol's orderings.
+import ./completion { Completion }
 import ./dependencies { Dependencies }
 import ./disk { Fate, SimulatedDisk, State }
 import ./outages
 import ./protocol { EventId, EventKind, Link }
-import ./rules { are_in_order, are_within, is_chain, is_safe }
+import ./rules { is_chain, is_safe }
 import ./schedule { Round, Schedule }
 
 pub data Crash {
@@ -63,78 +64,6 @@ pub fn find(dependencies: Dependencies, kinds: [EventKind], schedule: Schedule) 
   round = rounds[broken.later]
   (missing, checksums) = completion.unflushed_part(broken, links, rounds)
   Crash { broken, missing, checksums, fates: run(schedule, kinds, round).cut_power(missing) }
-}
-
-// The round by which each write, and all that its checksum covers, has been issued. If that's after
-// the write's own round, its cause is the position of the checksum link that delays it.
-type Completion { rounds: List<Round>, causes: List<u32> }
-
-// Whether each write that's completed late has a cause among `links` that accounts for it.
-spec fn are_explained(rounds: [Round], causes: [u32], links: [Link], issued: [Round]) -> Bool {
-  rounds.size == issued.size and causes.size == issued.size and every write in 0..issued.size {
-    rounds[write] == issued[write]
-      or (rounds[write] > issued[write]
-        and links.get(causes[write]) is some(cause)
-        and cause.kind == :checksum
-        and cause.later == write
-        and rounds.get(cause.earlier) == rounds[write])
-  }
-}
-
-spec fn follows_checksums(rounds: [Round], links: [Link]) -> Bool {
-  are_within(links, rounds.size) and every link in links {
-    if link.kind == :checksum { rounds[link.earlier] <= rounds[link.later] }
-  }
-}
-
-fn Completion.new(links: [Link], issued: [Round]) -> Completion {
-  proved require are_within(links, issued.size), are_in_order(links)
-  claim follows_checksums(result.rounds, links)
-  claim are_explained(result.rounds, result.causes, links, issued)
-
-  var rounds = copy issued
-  var causes = List.filled(issued.size, u32(0))
-  for at, link in links {
-    if link.kind == :checksum and rounds[link.earlier] > rounds[link.later] {
-      rounds[link.later] = rounds[link.earlier]
-      causes[link.later] = u32(at)
-    }
-  }
-
-  Completion { rounds, causes }
-}
-
-// Follows checksums down from a broken ordering to a write that isn't flushed in time for it.
-fn Completion.unflushed_part(
-  self,
-  broken: Link,
-  links: [Link],
-  issued: [Round],
-) -> (EventId, List<Link>) {
-  proved require are_within(links, issued.size), are_in_order(links), links.has(broken)
-  proved require are_explained(@rounds, @causes, links, issued)
-  proved require @rounds[broken.earlier] >= issued[broken.later]
-  claim result.0 < issued.size and issued[result.0] >= issued[broken.later]
-  claim result.0 != broken.later
-  claim is_chain(result.1 + [broken], links) and (result.1 + [broken])[0].earlier == result.0
-  claim every link in result.1 { link.kind == :checksum }
-
-  var checksums = List<Link>(), write = broken.earlier
-  spec broken_at = links.find(broken) else 0
-  spec var at = broken_at
-  while issued[write] < issued[broken.later] {
-    invariant 0 <= at <= broken_at and links[at].earlier == write
-    invariant @rounds[write] >= issued[broken.later]
-    invariant rules.leads_back(checksums, links, broken.earlier, write)
-
-    spec at = Int(@causes[write])
-    cause = links[@causes[write]]
-    checksums.push(cause)
-    write = cause.earlier
-  }
-
-  checksums.reverse()
-  (write, checksums)
 }
 
 spec fn state_in(round: Int, kind: EventKind, issued: Round) -> State {
