@@ -10,7 +10,8 @@ pub type Dependencies { pub readonly event_count: Size, pub readonly links: List
 // Each link leads to the next, and the last leads back to the first.
 pub data Cycle { links: List<Link> }
 
-// Puts the links in order, or fails with a Cycle if there's no such order.
+// Puts the links in order, or fails with a Cycle if there's no such order. The links into one
+// event keep the order that they had.
 pub fn Dependencies.new(event_count: Size, take links: List<Link>) -> Dependencies {
   claim if succeeds {
     result.event_count == event_count and is_permutation(result.links, old links)

@@ -1,0 +1,30 @@
+// Finds the part of a hand-written order in which each requirement needs a flush.
+import ./completion { Completion }
+import ./dependencies { Dependencies }
+import ./protocol { Link }
+import ./schedule { Position }
+
+// A stretch starts at the link's earlier write or any that it covers, whichever comes last, and
+// ends at the link's later event. It needs a flush at a position above `start`, and up to `end`.
+pub data Stretch { link: Link, start: Position, end: Position }
+
+// Returns a stretch for each ordering. Those with the same end are in the protocol's order, which
+// is how ties are settled.
+pub fn find(dependencies: Dependencies, positions: [Position]) -> List<Stretch> {
+  require positions.size == dependencies.event_count
+
+  // This treats each event as a round of its own.
+  starts = Completion(dependencies.links, positions).rounds
+  var stretches = List<Stretch>()
+  for link in dependencies.links {
+    if link.kind == :checksum { continue }
+    stretches.push(Stretch { link, start: starts[link.earlier], end: positions[link.later] })
+  }
+
+  stretches
+}
+
+// Of the stretches that have no room for a flush, returns the one that ends first.
+pub fn first_hopeless(stretches: [Stretch]) -> Stretch? {
+  stretches.filter(stretch => stretch.start >= stretch.end).min_by(stretch => stretch.end)
+}
