@@ -103,6 +103,45 @@ pub fn HandWritten.last_line(self, round: Round) -> u32 {
   last
 }
 
+// Prints the schedule's statements with flushes at these rising positions, in place of its own.
+pub fn HandWritten.format(self, flushes: [Position], protocol: Protocol) -> Text {
+  var out = "", placed = 0, passed = 0
+  for position in 0..=@order.size {
+    is_flushed = flushes.get(placed) is some(next) and next == position
+    is_break = is_flushed or @is_between_lines(position)
+    if is_break and position > 0 { out.add("\n") }
+
+    var is_due = is_flushed
+    while @flushes.get(passed) is some(own) and own.position == position {
+      out.add(
+        if is_due {
+          "flush  # {placed + 1}, kept (line {own.line})\n"
+        } else {
+          "# removed: flush (line {own.line})\n"
+        }
+      )
+
+      is_due = false
+      passed += 1
+    }
+
+    if is_due { out.add("flush  # {placed + 1}, added\n") }
+    if is_flushed { placed += 1 }
+
+    event = @order.get(position) else break
+    if is_break { out.add(protocol.kind(event).keyword) }
+    out.add(" {protocol.name(event)}")
+  }
+
+  out
+}
+
+fn HandWritten.is_between_lines(self, position: Int) -> Bool {
+  position == 0
+    or position == @order.size
+    or @lines[@order[position - 1]] != @lines[@order[position]]
+}
+
 type Place { round: Round, line: u32, position: Position }
 
 type Draft { places: List<Place?>, order: List<EventId> = [], flushes: List<Flush> = [] }
