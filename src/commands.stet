@@ -1,17 +1,19 @@
-// The two commands, from parsed input to a finished answer.
+// The commands, from parsed input to a finished answer.
 import ./checksums
 import ./covering { is_circular, is_needless, is_pruned }
 import ./crashes
 import ./dependencies { Cycle, Dependencies }
 import ./outages { has_every_flush, never_loses }
+import ./placing
 import ./planner
 import ./promises { announcements_wait, explains, is_fewest, is_sound }
 import ./protocol { Link, Protocol }
 import ./report
 import ./rules { is_cycle }
 import ./schedule { HandWritten }
+import ./stretches
 
-// An answer is faulty if it reports a cycle or a losing crash.
+// An answer is faulty if it reports a cycle, a losing crash or an order that no flush can help.
 pub data Answer { text: Text, is_faulty: Bool = false }
 
 // Each command claims which report it returns, and what's true of the facts that it puts in it.
@@ -93,6 +95,22 @@ pub fn check(protocol: Protocol, written: HandWritten) -> Answer {
   best = planner.plan(dependencies).schedule
   proof promises.plan_is_best(best, dependencies.links, protocol)
   Answer { text: report.safe(written.schedule.flush_count, best.flush_count) }
+}
+
+pub fn revise(protocol: Protocol, written: HandWritten) -> Answer {
+  (dependencies, _) = analyze(protocol) catch cycle {
+    return Answer { text: report.cycle(protocol, cycle), is_faulty: true }
+  }
+
+  needs = stretches.find(dependencies, written.positions)
+  if stretches.first_hopeless(needs) is some(stretch) {
+    return Answer { text: report.hopeless(protocol, written, stretch), is_faulty: true }
+  }
+
+  found = placing.best(needs, written.flushes.map(flush => flush.position), written.order.size)
+  was_safe = crashes.find(dependencies, protocol.events.values(), written.schedule) is none
+  best = planner.plan(dependencies).schedule
+  Answer { text: report.revision(protocol, written, found, was_safe, best.flush_count) }
 }
 
 // Returns the dependency graph, and the orderings that checksums let it leave out.

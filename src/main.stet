@@ -10,6 +10,7 @@ import ./syntax { Mistake }
 type Command =
   | plan(protocol: cli.FileOrDash)  // print a schedule with the fewest flushes
   | check(protocol: cli.FileOrDash, schedule: cli.FileOrDash)  // look for a losing crash
+  | revise(protocol: cli.FileOrDash, schedule: cli.FileOrDash)  // keep only the needed flushes
 
 Command is cli.Cli
 
@@ -36,16 +37,29 @@ fn load<T: Owned>(file: cli.FileOrDash, parse: fn(Str) -> T fails Mistake) -> T 
   }
 }
 
+fn load_both(
+  protocol_file: cli.FileOrDash,
+  schedule_file: cli.FileOrDash,
+) -> (Protocol, HandWritten) {
+  if protocol_file.file() is none and schedule_file.file() is none {
+    fail BadInput { message: "only one of the two files can be standard input" }
+  }
+
+  protocol = load(protocol_file, Protocol.parse)
+  written = load(schedule_file, text => HandWritten.parse(text, protocol))
+  (protocol, written)
+}
+
 fn run(command: Command) -> Answer {
   match command {
     :plan(protocol_file) => commands.plan(load(protocol_file, Protocol.parse))
     :check(protocol_file, schedule_file) => {
-      if protocol_file.file() is none and schedule_file.file() is none {
-        fail BadInput { message: "only one of the two files can be standard input" }
-      }
-
-      protocol = load(protocol_file, Protocol.parse)
-      commands.check(protocol, load(schedule_file, text => HandWritten.parse(text, protocol)))
+      (protocol, written) = load_both(protocol_file, schedule_file)
+      commands.check(protocol, written)
+    }
+    :revise(protocol_file, schedule_file) => {
+      (protocol, written) = load_both(protocol_file, schedule_file)
+      commands.revise(protocol, written)
     }
   }
 }

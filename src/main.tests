@@ -191,3 +191,231 @@ test "the protocol can be the file that check takes from standard input" with sc
     expect run_command("check - schedule", input: journal) == run_check(journal, faulty_journal)
   })
 }
+
+fn run_revise(protocol: [u8], schedule: [u8]) -> CommandResult {
+  write_file("protocol", protocol)
+  run_command("revise protocol -", input: schedule)
+}
+
+test "a revision removes the flushes that aren't needed" with scenarios {
+  schedule = """
+    write data
+    flush
+    write descriptor metadata
+    flush  # the barrier
+    flush: to be sure
+    write commit
+    flush
+    announce fsync-done
+    write checkpoint
+    flush
+    """
+  stdout = """
+    # As written, the schedule is safe.
+    # 2 flushes, the fewest for this order: 2 kept, 0 added, 3 removed.
+    write data
+    # removed: flush (line 2)
+    write descriptor metadata
+    flush  # 1, kept (line 4)
+    # removed: flush (line 5)
+    write commit
+    flush  # 2, kept (line 7)
+    announce fsync-done
+    write checkpoint
+    # removed: flush (line 10)
+
+    # Why each flush remains. These don't overlap, so no two can share a flush:
+    #   flush 1: descriptor must be durable before commit begins (line 4): replay must never see half a transaction
+    #   flush 2: commit must be durable before fsync-done is announced (line 7): the caller relies on it
+
+    """
+  with_tool(() => {
+    expect run_revise(journal, schedule) == CommandResult { stdout }
+  })
+}
+
+test "a revision adds a missing flush" with scenarios {
+  stdout = """
+    # As written, the schedule is unsafe.
+    # 2 flushes, the fewest for this order: 1 kept, 1 added, 0 removed.
+    write data descriptor metadata
+    flush  # 1, added
+    write commit
+    flush  # 2, kept (line 4)
+    announce fsync-done
+    write checkpoint
+
+    # Why each flush remains. These don't overlap, so no two can share a flush:
+    #   flush 1: descriptor must be durable before commit begins (line 4): replay must never see half a transaction
+    #   flush 2: commit must be durable before fsync-done is announced (line 7): the caller relies on it
+
+    """
+  with_tool(() => {
+    expect run_revise(journal, faulty_journal) == CommandResult { stdout }
+  })
+}
+
+test "one flush inside a line can replace two" with scenarios {
+  protocol = "write a b c d\nneed a before c\nneed b before d\n"
+  schedule = "write a\nflush\nwrite b c\nflush\nwrite d\n"
+  stdout = """
+    # As written, the schedule is safe.
+    # 1 flush, the fewest for this order: 0 kept, 1 added, 2 removed.
+    write a
+    # removed: flush (line 2)
+    write b
+    flush  # 1, added
+    write c
+    # removed: flush (line 4)
+    write d
+
+    # Why each flush remains. These don't overlap, so no two can share a flush:
+    #   flush 1: a must be durable before c begins (line 2)
+
+    """
+  with_tool(() => {
+    expect run_revise(protocol, schedule) == CommandResult { stdout }
+  })
+}
+
+test "a revision says when another order needs fewer flushes" with scenarios {
+  protocol = "write a b c d x y z\nneed a before b\nneed c before d\n"
+  schedule = "write a\nflush\nwrite x\nflush\nwrite y b c z d\n"
+  stdout = """
+    # As written, the schedule is unsafe.
+    # 2 flushes, the fewest for this order: 1 kept, 1 added, 1 removed.
+    # In another order, 1 would do.
+    write a
+    # removed: flush (line 2)
+    write x
+    flush  # 1, kept (line 4)
+    write y b c z
+    flush  # 2, added
+    write d
+
+    # Why each flush remains. These don't overlap, so no two can share a flush:
+    #   flush 1: a must be durable before b begins (line 2)
+    #   flush 2: c must be durable before d begins (line 3)
+
+    """
+  with_tool(() => {
+    expect run_revise(protocol, schedule) == CommandResult { stdout }
+  })
+}
+
+test "a flush waits for what the awaited write covers" with scenarios {
+  schedule = """
+    write commit frame2
+    flush
+    write frame1
+    announce committed
+    write page1 page2
+    flush
+    write log-reset
+    """
+  stdout = """
+    # As written, the schedule is unsafe.
+    # 2 flushes, the fewest for this order: 1 kept, 1 added, 1 removed.
+    write commit frame2
+    # removed: flush (line 2)
+    write frame1
+    flush  # 1, added
+    announce committed
+    write page1 page2
+    flush  # 2, kept (line 6)
+    write log-reset
+
+    # Why each flush remains. These don't overlap, so no two can share a flush:
+    #   flush 1: commit must be durable before committed is announced (line 11)
+    #     and so must frame1, which commit covers
+    #   flush 2: page1 must be durable before log-reset begins (line 10): the log is the only good copy
+
+    """
+  with_tool(() => { expect run_revise(wal, schedule) == CommandResult { stdout } })
+}
+
+test "a dropped ordering keeps no flush" with scenarios {
+  protocol = "write record commit\nneed record before commit\nchecksum commit covers record\n"
+  schedule = "flush\nwrite record\nflush\nwrite commit\n"
+  stdout = """
+    # As written, the schedule is safe.
+    # 0 flushes, the fewest for this order: 0 kept, 0 added, 2 removed.
+    # removed: flush (line 1)
+    write record
+    # removed: flush (line 3)
+    write commit
+
+    """
+  with_tool(() => {
+    expect run_revise(protocol, schedule) == CommandResult { stdout }
+  })
+}
+
+test "no flush can help an announcement that's ahead of its write" with scenarios {
+  schedule = """
+    write data descriptor metadata
+    flush
+    announce fsync-done
+    write checkpoint
+    write commit
+    flush
+    """
+  stdout = """
+    No flush can make this order safe. The protocol says:
+      commit must be durable before fsync-done is announced (line 7): the caller relies on it
+    But the schedule has fsync-done (line 3) ahead of commit (line 5).
+
+    """
+  with_tool(() => {
+    expect run_revise(journal, schedule) == CommandResult { exit_code: 1, stdout }
+  })
+}
+
+test "no flush can help a write that's ahead of what the awaited one covers" with scenarios {
+  schedule = """
+    write frame2 commit
+    flush
+    write page2 page1
+    write frame1
+    flush
+    announce committed
+    write log-reset
+    """
+  stdout = """
+    No flush can make this order safe. The protocol says:
+      commit must be durable before page2 begins (line 9): the log repairs a torn page
+      and so must frame1, which commit covers
+    But the schedule has page2 (line 3) ahead of frame1 (line 4).
+
+    """
+  with_tool(() => {
+    expect run_revise(wal, schedule) == CommandResult { exit_code: 1, stdout }
+  })
+}
+
+test "revise treats its files, bad input and cycles as check does" with scenarios {
+  (operands, exit_code) = each(
+    ("- -", 2),
+    ("absent ab", 2),
+    ("ring absent", 2),
+    ("typo ab", 2),
+    ("ring typo", 2),
+    ("ab -", 2),
+    ("ring ab", 1),
+  )
+
+  with_tool(() => {
+    write_file("ab", "write a b")
+    write_file("typo", "write a\nneed a before b")
+    write_file("ring", "write a b\nchecksum a covers b\nchecksum b covers a")
+    revised = run_command("revise {operands}")
+    expect revised == run_command("check {operands}") and Int(revised.exit_code) == exit_code
+  })
+}
+
+test "the protocol can be the file that revise takes from standard input" with scenarios {
+  with_tool(() => {
+    write_file("schedule", faulty_journal)
+    expect run_command("revise - schedule", input: journal) == run_revise(journal, faulty_journal)
+  })
+}

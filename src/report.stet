@@ -2,9 +2,11 @@
 import ./crashes { Crash }
 import ./dependencies { Cycle }
 import ./disk { Fate }
+import ./placing { Placing }
 import ./planner { Plan }
 import ./protocol { EventId, EventKind, Link, Protocol }
 import ./schedule { HandWritten }
+import ./stretches { Stretch }
 
 // The explanations are comments, so that the whole report can be read back as a schedule.
 pub fn plan(protocol: Protocol, found: Plan, dropped: [Link]) -> Text {
@@ -84,6 +86,60 @@ fn row(protocol: Protocol, label: Str, kind: EventKind, belongs: fn(EventId) -> 
   }
 
   if names.is_empty() { "" } else { "  {label}:{names}\n" }
+}
+
+// Like a plan, this can be read back as a schedule. `fewest` is for the best order.
+pub fn revision(
+  protocol: Protocol,
+  written: HandWritten,
+  found: Placing,
+  was_safe: Bool,
+  fewest: Int,
+) -> Text {
+  count = found.flushes.size
+  own = Set.of(written.flushes.map(flush => flush.position))
+  kept = found.flushes.count(position => own.has(position))
+  added = count - kept
+  removed = written.flushes.size - kept
+
+  var out = "# As written, the schedule is {if was_safe { "safe" } else { "unsafe" }}.\n"
+  out.add("# {flushes(count)}, the fewest for this order: {kept.with_commas()} kept, ")
+  out.add("{added.with_commas()} added, {removed.with_commas()} removed.\n")
+  if fewest < count {
+    out.add("# In another order, {fewest.with_commas()} would do.\n")
+  }
+
+  out.add(written.format(found.flushes, protocol))
+
+  if not found.reasons.is_empty() {
+    out.add("\n# Why each flush remains. These don't overlap, so no two can share a flush:\n")
+  }
+
+  for at, reason in found.reasons {
+    out.add("#   flush {at + 1}: {describe(protocol, reason.link)}\n")
+    if covered_start(protocol, written, reason) is some(line) { out.add("#     {line}\n") }
+  }
+
+  out
+}
+
+pub fn hopeless(protocol: Protocol, written: HandWritten, stretch: Stretch) -> Text {
+  var out = "No flush can make this order safe. The protocol says:\n"
+  out.add("  {describe(protocol, stretch.link)}\n")
+  if covered_start(protocol, written, stretch) is some(line) { out.add("  {line}\n") }
+
+  waiting = stretch.link.later
+  awaited = written.order[stretch.start]
+  out.add("But the schedule has {protocol.name(waiting)} (line {written.lines[waiting]}) ")
+  out.add("ahead of {protocol.name(awaited)} (line {written.lines[awaited]}).\n")
+  out
+}
+
+// Names the write that a stretch starts at, unless it's the one that the requirement names.
+fn covered_start(protocol: Protocol, written: HandWritten, stretch: Stretch) -> Text? {
+  write = written.order[stretch.start]
+  if write == stretch.link.earlier { return none }
+  "and so must {protocol.name(write)}, which {protocol.name(stretch.link.earlier)} covers"
 }
 
 fn flushes(count: Int) -> Text { count.with_noun("flush", "flushes") }

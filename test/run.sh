@@ -29,7 +29,15 @@ printf 'write log commit\nflush\nannounce done\n' > faulty
 expect_exit 1 "$PROGRAM" check protocol faulty
 expect_text out "Then commit is on the disk, but log isn't."
 
+expect_exit 0 "$PROGRAM" revise protocol faulty
+expect_text out '1 kept, 1 added, 0 removed'
+mv out revised
+expect_exit 0 "$PROGRAM" check protocol revised
+
 expect_exit 3 sh -c '"$PROGRAM" plan protocol > /dev/full'
+expect_text err 'the output is incomplete'
+
+expect_exit 3 sh -c '"$PROGRAM" revise protocol faulty > /dev/full'
 expect_text err 'the output is incomplete'
 
 expect_exit 2 "$PROGRAM" plan missing
