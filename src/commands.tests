@@ -1,7 +1,7 @@
 // These tests read the printed answers back, and judge them by the model.
 import random { Rng }
 import tasks
-import ./model { Aftermath, Model, Rule }
+import ./model { Aftermath, Model, Requirement, Rule }
 
 fn sentence(world: Model, rule: Rule) -> Text {
   text = if rule.is_checksum {
@@ -162,6 +162,156 @@ fn expect_losing_crash(world: Model, steps: [Text], answer: Answer) {
   expect listed(answer, "lost from the cache:").all(write => write == missing)
 }
 
+// Mostly, each event comes after all that it waits for, since few shuffled orders can be made safe.
+fn random_order(world: Model, edit rng: Rng) -> List<Text> {
+  var order = world.events()
+  rng.shuffle(edit order)
+  for _ in 0..rng.below(30) {
+    backward = world.requirements(order).first_where(need => need.start > need.end) else break
+    moved = order.remove(backward.end)
+    order.insert(backward.start, moved)
+  }
+
+  order
+}
+
+// Returns a schedule's lines, some of which have several names.
+fn random_lines(world: Model, order: [Text], edit rng: Rng) -> List<Text> {
+  var lines = List<Text>()
+  for name in order {
+    while rng.chance(0.3) { lines.push("flush") }
+    line = statement(world, name)
+    if edit lines.last() is some(last) and last.cut(' ').0 == line.cut(' ').0 and rng.chance(0.5) {
+      last.add(" {name}")
+    } else {
+      lines.push(line)
+    }
+  }
+
+  while rng.chance(0.3) { lines.push("flush") }
+  lines
+}
+
+test "a revision is the best for its order, unless no flush can help" (seed: u64) {
+  var rng = random.new(seed)
+  for _ in 0..3 {
+    world = Model.random(edit rng)
+    order = random_order(world, edit rng)
+    expect_right_revision(world, order, random_lines(world, order, edit rng))
+  }
+}
+
+fn expect_right_revision(world: Model, order: [Text], lines: [Text]) {
+  protocol = Protocol.parse(world.description())
+  answer = revise(protocol, HandWritten.parse(lines.join("\n"), protocol))
+  if world.is_circular() {
+    expect answer == plan(protocol)
+    return
+  }
+
+  steps = printed_steps(Answer { text: lines.join("\n") })
+  own = flush_positions(steps)
+  best = world.safe_placings(order).max_by(placing => {
+    (-placing.size, placing.count(position => own.has(position)), placing[..])
+  }) else {
+    expect answer == Answer { text: hopeless_text(world, order, lines), is_faulty: true }
+    return
+  }
+
+  text = heading(world, steps, best) + revised_lines(lines, best) + reasons_text(world, order)
+  expect answer == Answer { text }
+
+  again = revise(protocol, HandWritten.parse(answer.text, protocol))
+  expect printed_steps(again) == printed_steps(answer)
+  expect again.text.starts_with("# As written, the schedule is safe.\n")
+  expect again.text.contains(" {best.size} kept, 0 added, 0 removed.\n")
+}
+
+// How many events come before each flush.
+fn flush_positions(steps: [Text]) -> List<Int> {
+  var positions = List<Int>()
+  for at, step in steps {
+    if step == "flush" { positions.push(at - positions.size) }
+  }
+
+  positions
+}
+
+fn heading(world: Model, steps: [Text], placing: [Int]) -> Text {
+  own = flush_positions(steps)
+  kept = placing.count(position => own.has(position))
+  verdict = if world.is_safe(steps) { "safe" } else { "unsafe" }
+  noun = if placing.size == 1 { "flush" } else { "flushes" }
+  fewest = world.fewest_flushes()
+  "# As written, the schedule is {verdict}.\n"
+    + "# {placing.size} {noun}, the fewest for this order: "
+    + "{kept} kept, {placing.size - kept} added, {own.size - kept} removed.\n"
+    + if fewest < placing.size { "# In another order, {fewest} would do.\n" } else { "" }
+}
+
+fn revised_lines(lines: [Text], placing: [Int]) -> Text {
+  var out = "", position = 0, placed = 0
+  for at, line in lines {
+    if line == "flush" and placing.get(placed) == position {
+      placed += 1
+      out.add("flush  # {placed}, kept (line {at + 1})\n")
+    } else if line == "flush" {
+      out.add("# removed: flush (line {at + 1})\n")
+    } else {
+      words = line.words().list()
+      var part = "{words[0]}"
+      for name in words[1..] {
+        if placing.get(placed) == position {
+          placed += 1
+          if part != words[0] { out.add("{part}\n") }
+          out.add("flush  # {placed}, added\n")
+          part = words[0]
+        }
+
+        part.add(" {name}")
+        position += 1
+      }
+
+      out.add("{part}\n")
+    }
+  }
+
+  out
+}
+
+fn covered_line(order: [Text], need: Requirement, indent: Str) -> Text {
+  if order[need.start] == need.rule.earlier { return "" }
+  "{indent}and so must {order[need.start]}, which {need.rule.earlier} covers\n"
+}
+
+fn reasons_text(world: Model, order: [Text]) -> Text {
+  var out = "", left = world.requirements(order), number = 0
+  while left.min_by(need => need.end) is some(reason) {
+    number += 1
+    out.add("#   flush {number}: {sentence(world, reason.rule)}\n")
+    out.add(covered_line(order, reason, "#     "))
+    left = left.filter(need => need.start >= reason.end)
+  }
+
+  if out.is_empty() { return "" }
+  "\n# Why each flush remains. These don't overlap, so no two can share a flush:\n{out}"
+}
+
+fn hopeless_text(world: Model, order: [Text], lines: [Text]) -> Text {
+  blamed = world.requirements(order).filter(need => need.start > need.end).min_by(need => need.end)
+    else panic("no placing is safe, but no stretch is backward")
+
+  "No flush can make this order safe. The protocol says:\n  {sentence(world, blamed.rule)}\n"
+    + covered_line(order, blamed, "  ")
+    + "But the schedule has {located(order[blamed.end], lines)} "
+    + "ahead of {located(order[blamed.start], lines)}.\n"
+}
+
+fn located(name: Str, lines: [Text]) -> Text {
+  at = lines.find_where(line => line.words().has(name)) else panic("no line has {name}")
+  "{name} (line {at + 1})"
+}
+
 // The model's protocols are too small to show a list or a number that's cut short.
 test "a plan and a crash name every write of a wide round" {
   writes = List.filled_by(1000, id => "w{id}").join(" ")
@@ -195,6 +345,7 @@ test "damaged input gets an answer or a refusal, and no panic or hang" (position
   tasks.isolated(limits: tasks.Limits { cpu: :total(1s), memory: 1 << 28 }, () => {
     _ = plan(Protocol.parse(damaged(wal, position, byte))) catch _ {}
     _ = check(intact, HandWritten.parse(schedule, intact)) catch _ {}
+    _ = revise(intact, HandWritten.parse(schedule, intact)) catch _ {}
   })
 }
 
@@ -231,5 +382,8 @@ test "no answer is much longer than its protocol, whichever word is long" (seed:
     written = HandWritten.parse(stretched(schedule, long_word), protocol)
     expect plan(protocol).text.size <= 3 * text.size + wording
     expect check(protocol, written).text.size <= 3 * text.size + wording
+
+    // A revision also repeats the schedule, and says what became of each flush.
+    expect revise(protocol, written).text.size <= 3 * text.size + 2 * wording
   }
 }

@@ -168,6 +168,33 @@ pub fn Model.fewest_flushes(self) -> Int {
   }
 }
 
+// Tries a flush and no flush ahead of each of these events, and returns every safe way, as the
+// positions that have one.
+pub fn Model.safe_placings(self, order: [Text]) -> List<List<Int>> {
+  var safe: List<(List<Int>, List<Text>)> = [([], [])]
+  for position, name in order {
+    flushed = safe.map(((placing, steps)) => (placing + [position], steps + ["flush"]))
+    longer = (safe + flushed).map(((placing, steps)) => (placing, steps + [name]))
+    safe = longer.filter(((_, steps)) => @at_risk(steps).is_empty())
+  }
+
+  safe.map(((placing, _)) => placing)
+}
+
+// A rule that isn't dropped, and the positions at which its stretch starts and ends.
+pub data Requirement { rule: Rule, start: Int, end: Int }
+
+// These are in the protocol's order.
+pub fn Model.requirements(self, order: [Text]) -> List<Requirement> {
+  kept = @rules.filter(rule => not rule.is_checksum and not @covers(rule.later, rule.earlier))
+  kept.map(rule => Requirement {
+    rule,
+    start: order.find_last_where(name => name == rule.earlier or @covers(rule.earlier, name))
+      else panic("the order has every event"),
+    end: order.find(rule.later) else panic("the order has every event"),
+  })
+}
+
 // The steps since the last flush.
 pub fn unflushed(steps: [Text]) -> [Text] {
   steps[(steps.find_last_where(step => step == "flush") else -1) + 1..]
