@@ -33,6 +33,14 @@ expect 0 'Safe: no crash can break a requirement. It has 1,000,000 flushes, the 
 grep -vx 'flush  # 999999' planned > faulty
 expect 1 'Unsafe. The protocol says:' check chain faulty
 expect_count 1 "Then w1000000 is on the disk, but w999999 isn't"
+expect 0 '# As written, the schedule is unsafe.' revise chain faulty
+expect_count 1 '^# 1,000,000 flushes, the fewest for this order: 999,999 kept, 1 added, 0 removed.$'
+expect_count 1 '^flush  # 999999, added$'
+expect_count 1 '^flush  # 1000000, kept (line 2000000)$'
+expect_count $size 'must be durable'
+{ grep '^write' chain; echo 'announce ok'; } > backward
+expect 1 'No flush can make this order safe. The protocol says:' revise chain backward
+expect_count 1 'has w1000000 (line 1) ahead of w999999 (line 2)'
 
 # A reader that stops early ends the program quietly, but not with success.
 { "$PROGRAM" plan chain 2> err || echo $? > code; } | head -n 1 > out
@@ -51,6 +59,25 @@ awk -v n=$size 'BEGIN {
 }' > log
 expect 0 '# 1 flush, the fewest possible.' plan log
 expect_count $size 'f0 before'
+
+# Long stretches that overlap, in a schedule that flushes after every write but the middle one.
+awk -v n=$size 'BEGIN {
+  for (i = 1; i <= n; i++) print "write w" i
+  for (i = 1; i <= n / 2; i++) print "need w" i " before w" i + n / 2
+}' > wide
+grep '^write' wide | awk -v n=$size '{ print } NR != n / 2 { print "flush" }' > wasteful
+expect 0 '# As written, the schedule is safe.' revise wide wasteful
+expect_count 1 '^# 1 flush, the fewest for this order: 0 kept, 1 added, 999,999 removed.$'
+
+# Two chains that could share their flushes, written one after the other on a single line.
+awk -v n=$size 'BEGIN {
+  for (i = 1; i <= n; i++) print "write w" i
+  for (i = 2; i <= n; i++) if (i != n / 2 + 1) print "need w" i - 1 " before w" i
+}' > twins
+awk -v n=$size 'BEGIN { printf "write"; for (i = 1; i <= n; i++) printf " w%d", i }' > line
+expect 0 '# As written, the schedule is unsafe.' revise twins line
+expect_count 1 '^# 999,998 flushes, the fewest for this order: 0 kept, 999,998 added, 0 removed.$'
+expect_count 1 '^# In another order, 499,999 would do.$'
 
 # Two chained logs that cover the same blocks. These checksums don't form trees, so they need sweeps.
 awk -v n=$((size / 30)) 'BEGIN {
