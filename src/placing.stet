@@ -1,36 +1,142 @@
 // Places the fewest flushes that leave one in every stretch, and keeps as many as it can of a
 // schedule's own.
 import ./schedule { Position }
-import ./stretches { Stretch }
+import ./stretches { Stretch, are_served }
 
 // The reasons don't overlap, and each has the flush with the same index in it.
 pub data Placing { flushes: List<Position>, reasons: List<Stretch> }
+
+pub spec fn are_rising(flushes: [Position]) -> Bool {
+  every j in 0..flushes.size {
+    every i in 0..j { flushes[i] < flushes[j] }
+  }
+}
+
+pub spec fn kept_count(flushes: [Position], own: [Position]) -> Int {
+  flushes.count(flush => own.has(flush))
+}
+
+// `other` doesn't have fewer flushes, and if it has as few, it doesn't keep more.
+pub spec fn is_as_good(flushes: [Position], other: [Position], own: [Position]) -> Bool {
+  flushes.size < other.size
+    or (flushes.size == other.size and kept_count(other, own) <= kept_count(flushes, own))
+}
 
 // `own` has the positions of the schedule's flushes. Of the placings that are equally good, this
 // returns the one whose first flush is latest, then its second, and so on.
 pub fn best(take stretches: List<Stretch>, own: [Position], event_count: Size) -> Placing {
   require every stretch in stretches { stretch.start < stretch.end < event_count }
+  claim terminates
+  claim are_rising(result.flushes) and are_served(old stretches, result.flushes)
+  claim every other: [Position] {
+    if are_served(old stretches, other) { is_as_good(result.flushes, other, own) }
+  }
 
   urgent = most_urgent(stretches)
-  routes = best_routes(urgent, latest_own(own, event_count))
-  Placing { flushes: follow(routes, urgent.size), reasons: reasons(urgent) }
+  Placing { flushes: best_flushes(urgent, own, event_count), reasons: reasons(urgent) }
+}
+
+// The stretch at each position starts there or later, and has room for a flush.
+spec fn lie_ahead(urgent: [Stretch], event_count: Int) -> Bool {
+  urgent.size <= event_count
+    and every position, stretch in urgent { position <= stretch.start < stretch.end < event_count }
+}
+
+// Until this stretch starts, the next flush is always due by its end.
+spec fn is_in_time(urgent: [Stretch], stretch: Stretch) -> Bool {
+  stretch.start < urgent.size
+    and every position in 0..stretch.start + 1 { urgent[position].end <= stretch.end }
 }
 
 // For each position, finds the stretch that ends first among those that start there or later. So
 // after a flush at that position, the next is due by that stretch's end. The list stops where no
 // stretch is left.
 fn most_urgent(take stretches: List<Stretch>) -> List<Stretch> {
+  claim every position, found in result { (old stretches).has(found) and position <= found.start }
+  claim every stretch in old stretches { is_in_time(result, stretch) }
+
   stretches.sort_by_int(stretch => stretch.end)
   var urgent = List<Stretch>()
-  for stretch in stretches { urgent.grow_to(Int(stretch.start) + 1, stretch) }
+  for at, stretch in stretches {
+    invariant every position, found in urgent {
+      stretches[..at].has(found) and position <= found.start
+    }
+
+    invariant every done in stretches[..at] { is_in_time(urgent, done) }
+
+    urgent.grow_to(Int(stretch.start) + 1, stretch)
+  }
+
   urgent
+}
+
+fn best_flushes(urgent: [Stretch], own: [Position], event_count: Size) -> List<Position> {
+  proved require lie_ahead(urgent, event_count)
+  claim terminates
+  claim are_rising(result)
+  claim every stretch: Stretch {
+    if is_in_time(urgent, stretch) {
+      any flush in result { stretch.holds(flush) }
+    }
+  }
+
+  claim every other: [Position] {
+    if are_served(urgent, other) { is_as_good(result, other, own) }
+  }
+
+  latest = latest_own(own, event_count)
+  routes = best_routes(urgent, latest)
+  var flushes = List<Position>(), position: Position = 0
+  while position < urgent.size {
+    invariant position < routes.size and are_rising(flushes)
+    invariant every flush in flushes { flush <= position }
+    invariant every stretch: Stretch {
+      if is_in_time(urgent, stretch) and stretch.start < position {
+        any flush in flushes { stretch.holds(flush) }
+      }
+    }
+
+    invariant flushes.size + routes[position].flushes == routes[0].flushes
+    invariant flushes.size - kept_count(flushes, own) + routes[position].added <= routes[0].added
+    decreases routes.size - position
+
+    prove is_chosen(routes, urgent, latest, position)
+    position = routes[position].next
+    flushes.push(position)
+  }
+
+  prove is_chosen(routes, urgent, latest, position)
+  prove every other: [Position] {
+    if are_served(urgent, other) { is_as_good(flushes, other, own) }
+  } by {
+    route_is_best(routes, urgent, latest, own, other, 0)
+  }
+
+  flushes
+}
+
+spec fn are_latest(latest: [Position], own: [Position]) -> Bool {
+  every position, found in latest {
+    found <= position and (found == 0 or own.has(found)) and every flush in own {
+      if flush <= position { flush <= found }
+    }
+  }
 }
 
 // For each position, finds the last of the schedule's flushes that's no later, or else 0.
 fn latest_own(own: [Position], event_count: Size) -> List<Position> {
+  claim result.size == event_count + 1 and are_latest(result, own)
+
   var latest = List.filled(event_count + 1, u32(0))
   for position in own { latest[position] = position }
   for position in 1..latest.size {
+    invariant latest.size == event_count + 1 and are_latest(latest[..position], own)
+    invariant every i in position..latest.size {
+      latest[i] == 0 or (latest[i] == i and own.has(latest[i]))
+    }
+
+    invariant every flush in own { flush < latest.size and latest[flush] == flush }
+
     latest[position] = max(latest[position], latest[position - 1])
   }
 
@@ -45,13 +151,46 @@ fn Route.is_cheaper(self, other: Route) -> Bool {
   @flushes < other.flushes or (@flushes == other.flushes and @added < other.added)
 }
 
+spec fn Route.costs_at_most(self, flushes: Int, added: Int) -> Bool {
+  @flushes < flushes or (@flushes == flushes and @added <= added)
+}
+
+// The route from this position is in time, and is the cheaper of the two that are worth trying.
+spec fn is_chosen(routes: [Route], urgent: [Stretch], latest: [Position], position: Int) -> Bool {
+  route = routes.get(position) else return false
+  stretch = urgent.get(position) else return route.flushes == 0 and route.added == 0
+  own = latest.get(stretch.end) else return false
+  after_next = routes.get(route.next) else return false
+  after_due = routes.get(stretch.end) else return false
+  after_own = routes.get(own) else return false
+  position < route.next <= stretch.end
+    and route.flushes == after_next.flushes + 1
+    and (route.added == after_next.added + 1
+      or (route.added == after_next.added and route.next == own))
+    and route.costs_at_most(after_due.flushes + 1, after_due.added + 1)
+    and (own <= position or route.costs_at_most(after_own.flushes + 1, after_own.added))
+}
+
+spec fn are_chosen(routes: [Route], urgent: [Stretch], latest: [Position]) -> Bool {
+  routes.size == latest.size
+    and lie_ahead(urgent, routes.size - 1)
+    and every position in 0..routes.size { is_chosen(routes, urgent, latest, position) }
+}
+
 // A later flush never leaves more to do. So only two places are worth trying for the next one: the
 // last that's in time, and the last of the schedule's own that's in time.
-fn best_routes(urgent: [Stretch], latest_own: [Position]) -> List<Route> {
-  var routes = List.filled(latest_own.size, Route {})
+fn best_routes(urgent: [Stretch], latest: [Position]) -> List<Route> {
+  proved require lie_ahead(urgent, latest.size - 1)
+  proved require every position, own in latest { own <= position }
+  claim are_chosen(result, urgent, latest)
+
+  var routes = List.filled(latest.size, Route {})
   for position, stretch in reverse urgent {
+    invariant routes.size == latest.size
+    invariant every done in position..routes.size { is_chosen(routes, urgent, latest, done) }
+
     due = stretch.end
-    own = latest_own[due]
+    own = latest[due]
     adding = Route { next: due, flushes: routes[due].flushes + 1, added: routes[due].added + 1 }
     keeping = Route { next: own, flushes: routes[own].flushes + 1, added: routes[own].added }
     routes[position] = if own > position and keeping.is_cheaper(adding) { keeping } else { adding }
@@ -60,20 +199,44 @@ fn best_routes(urgent: [Stretch], latest_own: [Position]) -> List<Route> {
   routes
 }
 
-// Lists the flushes of the route from the start. No stretch starts at `done` or later.
-fn follow(routes: [Route], done: Size) -> List<Position> {
-  var flushes = List<Position>(), position: Position = 0
-  while position < done {
-    position = routes[position].next
-    flushes.push(position)
+// Any other way to go on has a flush in the most urgent stretch. Moving that to one of the two
+// places costs nothing, and the rest of its flushes serve all that's left from there.
+proof fn route_is_best(
+  routes: [Route],
+  urgent: [Stretch],
+  latest: [Position],
+  own: [Position],
+  other: [Position],
+  position: Int,
+) {
+  require are_chosen(routes, urgent, latest), are_latest(latest, own), 0 <= position < routes.size
+  require every at in position..urgent.size {
+    any flush in other { urgent[at].holds(flush) }
   }
 
-  flushes
+  claim routes[position].costs_at_most(other.size, other.size - kept_count(other, own))
+  decreases other.size
+
+  prove is_chosen(routes, urgent, latest, position)
+
+  stretch = urgent.get(position) else return
+  at = other.find_where(flush => stretch.holds(flush)) else return
+  rest = other[..at] + other[at + 1..]
+  prove other == other[..at] + [other[at]] + other[at + 1..]
+  prove kept_count(other, own) == kept_count(rest, own) + Int(own.has(other[at]))
+  prove every flush in other { flush == other[at] or rest.has(flush) }
+  next = if own.has(other[at]) { latest[stretch.end] } else { stretch.end }
+  route_is_best(routes, urgent, latest, own, rest, next)
 }
 
 fn reasons(urgent: [Stretch]) -> List<Stretch> {
+  proved require every at, stretch in urgent { at <= stretch.start < stretch.end }
+  claim terminates
+
   var found = List<Stretch>(), position: Position = 0
   while urgent.get(position) is some(stretch) {
+    decreases max(urgent.size - position, 0)
+
     found.push(stretch)
     position = stretch.end
   }

@@ -8,6 +8,15 @@ import ./schedule { Position }
 // ends at the link's later event. It needs a flush at a position above `start`, and up to `end`.
 pub data Stretch { link: Link, start: Position, end: Position }
 
+pub spec fn Stretch.holds(self, flush: Int) -> Bool { @start < flush <= @end }
+
+// Each stretch has one of these flushes in it.
+pub spec fn are_served(stretches: [Stretch], flushes: [Position]) -> Bool {
+  every stretch in stretches {
+    any flush in flushes { stretch.holds(flush) }
+  }
+}
+
 // Returns a stretch for each ordering. Those with the same end are in the protocol's order, which
 // is how ties are settled.
 pub fn find(dependencies: Dependencies, positions: [Position]) -> List<Stretch> {
