@@ -3,7 +3,6 @@
 import ./schedule { Position }
 import ./stretches { Stretch, are_served }
 
-// The reasons don't overlap, and each has the flush with the same index in it.
 pub data Placing { flushes: List<Position>, reasons: List<Stretch> }
 
 pub spec fn are_rising(flushes: [Position]) -> Bool {
@@ -22,6 +21,17 @@ pub spec fn is_as_good(flushes: [Position], other: [Position], own: [Position]) 
     or (flushes.size == other.size and kept_count(other, own) <= kept_count(flushes, own))
 }
 
+// There's a reason for each flush, which is the only one in it, and no two reasons overlap.
+pub spec fn Placing.is_explained(self) -> Bool {
+  @reasons.size == @flushes.size and are_apart(@reasons) and every i, reason in @reasons {
+    every j, flush in @flushes { reason.holds(flush) == (i == j) }
+  }
+}
+
+spec fn are_apart(reasons: [Stretch]) -> Bool {
+  every at in 1..reasons.size { reasons[at - 1].end <= reasons[at].start }
+}
+
 // `own` has the positions of the schedule's flushes. Of the placings that are equally good, this
 // returns the one whose first flush is latest, then its second, and so on.
 pub fn best(take stretches: List<Stretch>, own: [Position], event_count: Size) -> Placing {
@@ -32,8 +42,19 @@ pub fn best(take stretches: List<Stretch>, own: [Position], event_count: Size) -
     if are_served(old stretches, other) { is_as_good(result.flushes, other, own) }
   }
 
+  claim result.is_explained() and every reason in result.reasons { (old stretches).has(reason) }
+
   urgent = most_urgent(stretches)
-  Placing { flushes: best_flushes(urgent, own, event_count), reasons: reasons(urgent) }
+  flushes = best_flushes(urgent, own, event_count)
+  reasons = find_reasons(urgent)
+
+  // The reasons' ends would serve too, so there are no more flushes than reasons.
+  spec ends = reasons.map(reason => reason.end)
+  prove are_served(urgent, ends)
+  prove is_as_good(flushes, ends, own)
+  prove are_served(reasons, flushes)
+  proof each_has_one(reasons, flushes)
+  Placing { flushes, reasons }
 }
 
 // The stretch at each position starts there or later, and has room for a flush.
@@ -229,12 +250,27 @@ proof fn route_is_best(
   route_is_best(routes, urgent, latest, own, rest, next)
 }
 
-fn reasons(urgent: [Stretch]) -> List<Stretch> {
+// Each is the most urgent of the stretches that start where the last one ended, or later.
+fn find_reasons(urgent: [Stretch]) -> List<Stretch> {
   proved require every at, stretch in urgent { at <= stretch.start < stretch.end }
   claim terminates
+  claim are_apart(result) and every reason in result { urgent.has(reason) }
+  claim every stretch: Stretch {
+    if is_in_time(urgent, stretch) {
+      any reason in result { stretch.holds(reason.end) }
+    }
+  }
 
   var found = List<Stretch>(), position: Position = 0
   while urgent.get(position) is some(stretch) {
+    invariant are_apart(found)
+      and every reason in found { urgent.has(reason) and reason.end <= position }
+    invariant every other: Stretch {
+      if is_in_time(urgent, other) and other.start < position {
+        any reason in found { other.holds(reason.end) }
+      }
+    }
+
     decreases max(urgent.size - position, 0)
 
     found.push(stretch)
@@ -242,4 +278,51 @@ fn reasons(urgent: [Stretch]) -> List<Stretch> {
   }
 
   found
+}
+
+// Stretches that don't overlap need a flush each, so if there's none to spare, each has just one.
+proof fn each_has_one(reasons: [Stretch], flushes: [Position]) {
+  require are_apart(reasons), are_rising(flushes), are_served(reasons, flushes)
+  require flushes.size <= reasons.size
+  claim reasons.size == flushes.size
+  claim every i, reason in reasons {
+    every j, flush in flushes { reason.holds(flush) == (i == j) }
+  }
+
+  prove every i, reason in reasons {
+    every j, flush in flushes {
+      if reason.holds(flush) { i == j }
+    }
+  } by {
+    earlier_have_theirs(reasons, flushes, i)
+    later_have_theirs(reasons, flushes, i)
+  }
+
+  if reasons.size > 0 { earlier_have_theirs(reasons, flushes, reasons.size - 1) }
+}
+
+proof fn earlier_have_theirs(reasons: [Stretch], flushes: [Position], at: Int) {
+  require are_apart(reasons),
+    are_rising(flushes),
+    are_served(reasons, flushes),
+    0 <= at < reasons.size
+  claim every j, flush in flushes {
+    if reasons[at].holds(flush) { j >= at }
+  }
+
+  if at > 0 { earlier_have_theirs(reasons, flushes, at - 1) }
+}
+
+proof fn later_have_theirs(reasons: [Stretch], flushes: [Position], at: Int) {
+  require are_apart(reasons),
+    are_rising(flushes),
+    are_served(reasons, flushes),
+    0 <= at < reasons.size
+  claim every j, flush in flushes {
+    if reasons[at].holds(flush) { flushes.size - j >= reasons.size - at }
+  }
+
+  decreases reasons.size - at
+
+  if at + 1 < reasons.size { later_have_theirs(reasons, flushes, at + 1) }
 }
