@@ -1,4 +1,5 @@
 // Finds when a write can first count, which is once all that its checksum covers has been issued.
+import ./covering { covers, depends_on }
 import ./protocol { EventId, Link }
 import ./rules { are_in_order, are_within, is_chain }
 import ./schedule { Round }
@@ -25,10 +26,19 @@ spec fn follows_checksums(rounds: [Round], links: [Link]) -> Bool {
   }
 }
 
+// This is the round of the write itself or of one that it covers, whichever is latest.
+pub spec fn is_last(round: Int, write: Int, links: [Link], issued: [Round]) -> Bool {
+  (any part in 0..issued.size { depends_on(links, write, part) and issued[part] == round })
+    and every part in 0..issued.size {
+      if depends_on(links, write, part) { issued[part] <= round }
+    }
+}
+
 pub fn Completion.new(links: [Link], issued: [Round]) -> Completion {
   proved require are_within(links, issued.size), are_in_order(links)
   claim follows_checksums(result.rounds, links)
   claim are_explained(result.rounds, result.causes, links, issued)
+  claim every write, round in result.rounds { is_last(round, write, links, issued) }
 
   var rounds = copy issued
   var causes = List.filled(issued.size, u32(0))
@@ -39,7 +49,45 @@ pub fn Completion.new(links: [Link], issued: [Round]) -> Completion {
     }
   }
 
+  prove follows_checksums(rounds, links) and are_explained(rounds, causes, links, issued)
+  prove every write, round in rounds { is_last(round, write, links, issued) } by {
+    causes_lead_down(rounds, causes, links, issued, write)
+    prove every part in 0..issued.size {
+      if covers(links, write, part) { issued[part] <= round }
+    } by {
+      covering.covering_rises(rounds.map(each => Int(each)), links, write, part)
+    }
+  }
+
   Completion { rounds, causes }
+}
+
+// Following the causes from a write leads to the one whose round it has.
+proof fn causes_lead_down(
+  rounds: [Round],
+  causes: [u32],
+  links: [Link],
+  issued: [Round],
+  write: Int,
+) {
+  require are_in_order(links),
+    are_explained(rounds, causes, links, issued),
+    0 <= write < issued.size
+  claim any part in 0..issued.size {
+    depends_on(links, write, part) and issued[part] == rounds[write]
+  }
+
+  decreases if rounds[write] == issued[write] { 0 } else { causes[write] + 1 }
+
+  if rounds[write] == issued[write] { return }
+  cause = links[causes[write]]
+  causes_lead_down(rounds, causes, links, issued, cause.earlier)
+  covering.link_covers(links, cause)
+  prove every part in 0..issued.size {
+    if covers(links, cause.earlier, part) { covers(links, write, part) }
+  } by {
+    covering.covering_is_transitive(links, write, cause.earlier, part)
+  }
 }
 
 // Follows checksums down from a broken ordering to a write that isn't flushed in time for it.

@@ -70,9 +70,17 @@ pub data HandWritten {
   flushes: List<Flush>,
 }
 
+// Each of this many events has a position, and is what stands there.
+pub spec fn HandWritten.orders(self, event_count: Int) -> Bool {
+  @positions.size == event_count and every event, position in @positions {
+    @order.get(position) is some(found) and found == event
+  }
+}
+
 // Reads a schedule, which has to have each of the protocol's events just once.
 pub fn HandWritten.parse(text: Str, protocol: Protocol) -> HandWritten {
   claim if succeeds { result.schedule.places(protocol.events.size) }
+  claim if succeeds { result.orders(protocol.events.size) }
 
   var draft = Draft { places: List.filled(protocol.events.size, none) }
   syntax.each_statement(text, statement => draft.add(statement, protocol))
@@ -147,6 +155,11 @@ type Place { round: Round, line: u32, position: Position }
 type Draft { places: List<Place?>, order: List<EventId> = [], flushes: List<Flush> = [] }
   claim every found in @places {
     if found is some(place) { place.round <= @flushes.size }
+  }
+  claim every event, found in @places {
+    if found is some(place) {
+      @order.get(place.position) is some(placed) and placed == event
+    }
   }
 
 fn Draft.add(edit self, statement: Statement, protocol: Protocol) {

@@ -1,5 +1,5 @@
 // Finds the part of a hand-written order in which each requirement needs a flush.
-import ./completion { Completion }
+import ./completion { Completion, is_last }
 import ./dependencies { Dependencies }
 import ./protocol { Link }
 import ./schedule { Position }
@@ -9,6 +9,14 @@ import ./schedule { Position }
 pub data Stretch { link: Link, start: Position, end: Position }
 
 pub spec fn Stretch.holds(self, flush: Int) -> Bool { @start < flush <= @end }
+
+// This is the stretch of one of these links' orderings.
+pub spec fn Stretch.is_of(self, links: [Link], positions: [Position]) -> Bool {
+  links.has(@link)
+    and @link.kind == :ordering
+    and is_last(@start, @link.earlier, links, positions)
+    and positions.get(@link.later) == @end
+}
 
 // Each stretch has one of these flushes in it.
 pub spec fn are_served(stretches: [Stretch], flushes: [Position]) -> Bool {
@@ -21,6 +29,12 @@ pub spec fn are_served(stretches: [Stretch], flushes: [Position]) -> Bool {
 // is how ties are settled.
 pub fn find(dependencies: Dependencies, positions: [Position]) -> List<Stretch> {
   require positions.size == dependencies.event_count
+  claim every stretch in result { stretch.is_of(dependencies.links, positions) }
+  claim every link in dependencies.links {
+    if link.kind == :ordering {
+      any stretch in result { stretch.link == link }
+    }
+  }
 
   // This treats each event as a round of its own.
   starts = Completion(dependencies.links, positions).rounds
@@ -35,5 +49,10 @@ pub fn find(dependencies: Dependencies, positions: [Position]) -> List<Stretch> 
 
 // Of the stretches that have no room for a flush, returns the one that ends first.
 pub fn first_hopeless(stretches: [Stretch]) -> Stretch? {
+  claim if result is some(found) { stretches.has(found) and found.start >= found.end }
+  claim if result is none {
+    every stretch in stretches { stretch.start < stretch.end }
+  }
+
   stretches.filter(stretch => stretch.start >= stretch.end).min_by(stretch => stretch.end)
 }
