@@ -1,7 +1,7 @@
 // The commands, from parsed input to a finished answer.
 import ./checksums
 import ./covering { is_circular, is_needless, is_pruned }
-import ./crashes
+import ./crashes { Crash }
 import ./dependencies { Cycle, Dependencies }
 import ./outages { has_every_flush, never_loses }
 import ./placing
@@ -9,8 +9,9 @@ import ./planner
 import ./promises { announcements_wait, explains, is_fewest, is_sound }
 import ./protocol { Link, Protocol }
 import ./report
+import ./revisions { are_best, is_hopeless, is_required }
 import ./rules { is_cycle }
-import ./schedule { HandWritten }
+import ./schedule { HandWritten, Schedule }
 import ./stretches
 
 // An answer is faulty if it reports a cycle, a losing crash or an order that no flush can help.
@@ -83,34 +84,103 @@ pub fn check(protocol: Protocol, written: HandWritten) -> Answer {
     return Answer { text: report.cycle(protocol, cycle), is_faulty: true }
   }
 
-  if crashes.find(dependencies, protocol.events.values(), written.schedule) is some(crash) {
-    proof promises.crash_is_real(crash, rounds, dependencies.links, protocol)
+  if find_crash(protocol, dependencies, written.schedule) is some(crash) {
     return Answer { text: report.crash(protocol, written, crash), is_faulty: true }
   }
 
-  proof outages.safe_has_every_flush(rounds, dependencies.links, links)
-  proof outages.flushes_prevent_loss(rounds, links)
   proof promises.flushes_hold_announcements(rounds, protocol)
-
-  best = planner.plan(dependencies).schedule
-  proof promises.plan_is_best(best, dependencies.links, protocol)
-  Answer { text: report.safe(written.schedule.flush_count, best.flush_count) }
+  Answer { text: report.safe(written.schedule.flush_count, fewest_flushes(protocol, dependencies)) }
 }
 
 pub fn revise(protocol: Protocol, written: HandWritten) -> Answer {
+  spec links = protocol.links
+  spec positions = written.positions
+  proved require written.schedule.places(protocol.events.size), written.orders(protocol.events.size)
+  claim terminates
+  claim result.is_faulty == (is_circular(links) or is_hopeless(positions, links))
+  claim if is_circular(links) {
+    report.cycle returned result.text
+  } else if is_hopeless(positions, links) {
+    report.hopeless returned result.text
+  } else {
+    report.revision returned result.text
+  }
+
+  claim before report.cycle(_, cycle) { is_cycle(cycle.links, links) }
+  claim before report.hopeless(_, shown, stretch) {
+    shown == written and is_required(stretch, positions, links) and stretch.start >= stretch.end
+  }
+
+  claim before report.revision(_, shown, found, _, _) {
+    shown == written
+      and are_best(found.flushes, written.flushes.map(flush => flush.position), positions, links)
+  }
+
+  claim before report.revision(_, _, found, _, _) {
+    found.is_explained() and every reason in found.reasons { is_required(reason, positions, links) }
+  }
+
+  claim before report.revision(_, _, _, was_safe, fewest) {
+    was_safe == never_loses(written.schedule.rounds, links) and is_fewest(fewest, protocol)
+  }
+
   (dependencies, _) = analyze(protocol) catch cycle {
     return Answer { text: report.cycle(protocol, cycle), is_faulty: true }
   }
 
   needs = stretches.find(dependencies, written.positions)
+  proof revisions.pruning_keeps_stretches(needs, positions, dependencies.links, links)
+  proof revisions.safety_needs_stretches(needs, positions, links)
   if stretches.first_hopeless(needs) is some(stretch) {
     return Answer { text: report.hopeless(protocol, written, stretch), is_faulty: true }
   }
 
+  spec required = needs
   found = placing.best(needs, written.flushes.map(flush => flush.position), written.order.size)
-  was_safe = crashes.find(dependencies, protocol.events.values(), written.schedule) is none
+  proof revisions.stretches_give_safety(required, found.flushes, positions, links)
+
+  was_safe = find_crash(protocol, dependencies, written.schedule) is none
+  Answer {
+    text: report.revision(
+      protocol,
+      written,
+      found,
+      was_safe,
+      fewest_flushes(protocol, dependencies),
+    ),
+  }
+}
+
+fn find_crash(protocol: Protocol, dependencies: Dependencies, schedule: Schedule) -> Crash? {
+  spec links = protocol.links
+  spec rounds = schedule.rounds
+  proved require is_pruned(dependencies.links, links)
+  claim (result is none) == never_loses(rounds, links)
+  claim if result is some(crash) {
+    promises.is_real_loss(crash, rounds, protocol)
+  } else {
+    has_every_flush(rounds, links)
+  }
+
+  if crashes.find(dependencies, protocol.events.values(), schedule) is some(crash) {
+    proof promises.crash_is_real(crash, rounds, dependencies.links, protocol)
+    return crash
+  }
+
+  proof outages.safe_has_every_flush(rounds, dependencies.links, links)
+  proof outages.flushes_prevent_loss(rounds, links)
+  none
+}
+
+// Returns how many flushes a plan has.
+fn fewest_flushes(protocol: Protocol, dependencies: Dependencies) -> Int {
+  proved require dependencies.event_count == protocol.events.size,
+    is_pruned(dependencies.links, protocol.links)
+  claim is_fewest(result, protocol)
+
   best = planner.plan(dependencies).schedule
-  Answer { text: report.revision(protocol, written, found, was_safe, best.flush_count) }
+  proof promises.plan_is_best(best, dependencies.links, protocol)
+  best.flush_count
 }
 
 // Returns the dependency graph, and the orderings that checksums let it leave out.

@@ -35,8 +35,9 @@ spec fn are_apart(reasons: [Stretch]) -> Bool {
 // `own` has the positions of the schedule's flushes. Of the placings that are equally good, this
 // returns the one whose first flush is latest, then its second, and so on.
 pub fn best(take stretches: List<Stretch>, own: [Position], event_count: Size) -> Placing {
-  require every stretch in stretches { stretch.start < stretch.end < event_count }
+  proved require every stretch in stretches { stretch.start < stretch.end < event_count }
   claim terminates
+  claim result.flushes.size <= u32.max_value()
   claim are_rising(result.flushes) and are_served(old stretches, result.flushes)
   claim every other: [Position] {
     if are_served(old stretches, other) { is_as_good(result.flushes, other, own) }
@@ -94,7 +95,7 @@ fn most_urgent(take stretches: List<Stretch>) -> List<Stretch> {
 fn best_flushes(urgent: [Stretch], own: [Position], event_count: Size) -> List<Position> {
   proved require lie_ahead(urgent, event_count)
   claim terminates
-  claim are_rising(result)
+  claim are_rising(result) and result.size <= u32.max_value()
   claim every stretch: Stretch {
     if is_in_time(urgent, stretch) {
       any flush in result { stretch.holds(flush) }
@@ -109,7 +110,7 @@ fn best_flushes(urgent: [Stretch], own: [Position], event_count: Size) -> List<P
   routes = best_routes(urgent, latest)
   var flushes = List<Position>(), position: Position = 0
   while position < urgent.size {
-    invariant position < routes.size and are_rising(flushes)
+    invariant flushes.size <= position < routes.size and are_rising(flushes)
     invariant every flush in flushes { flush <= position }
     invariant every stretch: Stretch {
       if is_in_time(urgent, stretch) and stretch.start < position {
