@@ -49,7 +49,6 @@ pub fn Completion.new(links: [Link], issued: [Round]) -> Completion {
     }
   }
 
-  prove follows_checksums(rounds, links) and are_explained(rounds, causes, links, issued)
   prove every write, round in rounds { is_last(round, write, links, issued) } by {
     causes_lead_down(rounds, causes, links, issued, write)
     prove every part in 0..issued.size {

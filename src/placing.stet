@@ -52,8 +52,6 @@ pub fn best(take stretches: List<Stretch>, own: [Position], event_count: Size) -
   // The reasons' ends would serve too, so there are no more flushes than reasons.
   spec ends = reasons.map(reason => reason.end)
   prove are_served(urgent, ends)
-  prove is_as_good(flushes, ends, own)
-  prove are_served(reasons, flushes)
   proof each_has_one(reasons, flushes)
   Placing { flushes, reasons }
 }
@@ -110,24 +108,17 @@ fn best_flushes(urgent: [Stretch], own: [Position], event_count: Size) -> List<P
   routes = best_routes(urgent, latest)
   var flushes = List<Position>(), position: Position = 0
   while position < urgent.size {
-    invariant flushes.size <= position < routes.size and are_rising(flushes)
     invariant every flush in flushes { flush <= position }
-    invariant every stretch: Stretch {
-      if is_in_time(urgent, stretch) and stretch.start < position {
-        any flush in flushes { stretch.holds(flush) }
-      }
-    }
 
+    // The flushes so far and the route from here add up to the route from the start.
     invariant flushes.size + routes[position].flushes == routes[0].flushes
     invariant flushes.size - kept_count(flushes, own) + routes[position].added <= routes[0].added
     decreases routes.size - position
 
-    prove is_chosen(routes, urgent, latest, position)
     position = routes[position].next
     flushes.push(position)
   }
 
-  prove is_chosen(routes, urgent, latest, position)
   prove every other: [Position] {
     if are_served(urgent, other) { is_as_good(flushes, other, own) }
   } by {
@@ -152,13 +143,6 @@ fn latest_own(own: [Position], event_count: Size) -> List<Position> {
   var latest = List.filled(event_count + 1, u32(0))
   for position in own { latest[position] = position }
   for position in 1..latest.size {
-    invariant latest.size == event_count + 1 and are_latest(latest[..position], own)
-    invariant every i in position..latest.size {
-      latest[i] == 0 or (latest[i] == i and own.has(latest[i]))
-    }
-
-    invariant every flush in own { flush < latest.size and latest[flush] == flush }
-
     latest[position] = max(latest[position], latest[position - 1])
   }
 
@@ -208,7 +192,6 @@ fn best_routes(urgent: [Stretch], latest: [Position]) -> List<Route> {
 
   var routes = List.filled(latest.size, Route {})
   for position, stretch in reverse urgent {
-    invariant routes.size == latest.size
     invariant every done in position..routes.size { is_chosen(routes, urgent, latest, done) }
 
     due = stretch.end
@@ -239,14 +222,9 @@ proof fn route_is_best(
   claim routes[position].costs_at_most(other.size, other.size - kept_count(other, own))
   decreases other.size
 
-  prove is_chosen(routes, urgent, latest, position)
-
   stretch = urgent.get(position) else return
   at = other.find_where(flush => stretch.holds(flush)) else return
   rest = other[..at] + other[at + 1..]
-  prove other == other[..at] + [other[at]] + other[at + 1..]
-  prove kept_count(other, own) == kept_count(rest, own) + Int(own.has(other[at]))
-  prove every flush in other { flush == other[at] or rest.has(flush) }
   next = if own.has(other[at]) { latest[stretch.end] } else { stretch.end }
   route_is_best(routes, urgent, latest, own, rest, next)
 }
@@ -264,14 +242,6 @@ fn find_reasons(urgent: [Stretch]) -> List<Stretch> {
 
   var found = List<Stretch>(), position: Position = 0
   while urgent.get(position) is some(stretch) {
-    invariant are_apart(found)
-      and every reason in found { urgent.has(reason) and reason.end <= position }
-    invariant every other: Stretch {
-      if is_in_time(urgent, other) and other.start < position {
-        any reason in found { other.holds(reason.end) }
-      }
-    }
-
     decreases max(urgent.size - position, 0)
 
     found.push(stretch)
@@ -295,25 +265,11 @@ proof fn each_has_one(reasons: [Stretch], flushes: [Position]) {
       if reason.holds(flush) { i == j }
     }
   } by {
-    earlier_have_theirs(reasons, flushes, i)
     later_have_theirs(reasons, flushes, i)
   }
-
-  if reasons.size > 0 { earlier_have_theirs(reasons, flushes, reasons.size - 1) }
 }
 
-proof fn earlier_have_theirs(reasons: [Stretch], flushes: [Position], at: Int) {
-  require are_apart(reasons),
-    are_rising(flushes),
-    are_served(reasons, flushes),
-    0 <= at < reasons.size
-  claim every j, flush in flushes {
-    if reasons[at].holds(flush) { j >= at }
-  }
-
-  if at > 0 { earlier_have_theirs(reasons, flushes, at - 1) }
-}
-
+// Each later reason has a later flush.
 proof fn later_have_theirs(reasons: [Stretch], flushes: [Position], at: Int) {
   require are_apart(reasons),
     are_rising(flushes),

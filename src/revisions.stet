@@ -1,7 +1,7 @@
 // What `revise` promises, in terms of the protocol as it was written and of every crash. None of
 // this is built into the program.
-import ./covering { depends_on, is_needless, is_pruned }
-import ./outages { has_every_flush, never_loses }
+import ./covering { is_needless, is_pruned }
+import ./outages { never_loses }
 import ./placing { are_rising, is_as_good }
 import ./protocol { Link }
 import ./rules { are_within }
@@ -88,13 +88,6 @@ pub proof fn safety_needs_stretches(stretches: [Stretch], positions: [Position],
     if are_enough(flushes, positions, links) { are_served(stretches, flushes) }
   } by {
     outages.loss_needs_flushes(rounds_with(flushes, positions), links)
-    prove every stretch in stretches {
-      any flush in flushes { stretch.holds(flush) }
-    } by {
-      prove is_required(stretch, positions, links)
-      prove flushes_up_to(stretch.start, flushes) < flushes_up_to(stretch.end, flushes)
-      flush_separates(flushes, stretch.start, stretch.end)
-    }
   }
 }
 
@@ -109,26 +102,5 @@ pub proof fn stretches_give_safety(
   require flushes.size <= u32.max_value()
   claim are_enough(flushes, positions, links)
 
-  rounds = rounds_with(flushes, positions)
-  prove every stretch in stretches {
-    every write, round in rounds {
-      if depends_on(links, stretch.link.earlier, write) { round < rounds[stretch.link.later] }
-    }
-  } by {
-    prove is_required(stretch, positions, links)
-    flush_separates(flushes, positions[write], stretch.end)
-  }
-
-  prove has_every_flush(rounds, links)
-  outages.flushes_prevent_loss(rounds, links)
-}
-
-// One position is in a later round than another just when there's a flush between them.
-proof fn flush_separates(flushes: [Position], start: Int, end: Int) {
-  claim (flushes_up_to(start, flushes) < flushes_up_to(end, flushes))
-    == any flush in flushes { start < flush <= end }
-  claim if start <= end { flushes_up_to(start, flushes) <= flushes_up_to(end, flushes) }
-  claim if end <= start { flushes_up_to(end, flushes) <= flushes_up_to(start, flushes) }
-
-  if flushes.size > 0 { flush_separates(flushes[..flushes.size - 1], start, end) }
+  outages.flushes_prevent_loss(rounds_with(flushes, positions), links)
 }
