@@ -1,5 +1,5 @@
 # Where the Flushes Go
-`flushes` reads a commit protocol's writes and ordering needs, places as few disk flushes as possible, and explains why each one remains. Given a faulty hand-written schedule, it shows a crash that loses.
+`flushes` reads a commit protocol's writes and ordering needs, places as few disk flushes as possible, and explains why each one remains. Given a faulty hand-written schedule, it shows a crash that loses. It can also revise a schedule, to say which of its flushes are needed.
 
     stet build -o tmp/flushes
 
@@ -62,10 +62,32 @@ A schedule has `write`, `flush` and `announce` lines, so a printed plan is one t
 
 The simulated disk caches each write, and may store cached writes at any time and in any order. A flush stores them all, and a power cut loses those that are left. For a safe schedule, `check` says whether fewer flushes would do.
 
-Either file can be `-`, for standard input. The exit code is 0 for a plan or a safe schedule, 1 for a cycle or a losing crash, 2 for input that can't be used, and 3 if output was lost. If the reader closes the pipe, as `head` does, it's 141.
+## Revise a schedule
+`revise` leaves a schedule's writes and announcements in their order, and changes only the flushes. It uses the fewest that are safe, keeps as many of the schedule's own as it can, and otherwise puts them as late as it can, even inside a line:
+
+    $ tmp/flushes revise examples/journal.protocol examples/journal-faulty.schedule
+    # As written, the schedule is unsafe.
+    # 2 flushes, the fewest for this order: 1 kept, 1 added, 0 removed.
+    write data descriptor metadata
+    flush  # 1, added
+    write commit
+    flush  # 2, kept (line 4)
+    announce fsync-done
+    write checkpoint
+
+    # Why each flush remains. These don't overlap, so no two can share a flush:
+    #   flush 1: descriptor must be durable before commit begins (line 4): replay must never see half a transaction
+    #   flush 2: commit must be durable before fsync-done is announced (line 7): the caller relies on it
+
+The output is a schedule too. A flush that isn't needed leaves a comment, such as `# removed: flush (line 2)`, and if reordering would save more, the heading says `# In another order, 1 would do.`
+
+Each reason is a requirement's *stretch* of the schedule. It starts at the awaited write or any that it covers, whichever comes last, and ends at what waits. If a stretch would start after its end, no flush can help, and `revise` reports that requirement in place of a schedule.
+
+## Input and exit codes
+Either file can be `-`, for standard input. The exit code is 0 for a plan, a safe schedule or a revision, 1 for a cycle, a losing crash or an order that no flush can help, 2 for input that can't be used, and 3 if output was lost. If the reader closes the pipe, as `head` does, it's 141.
 
 ## What's proved
-The proofs start from the protocol and the schedule as they were parsed, with nothing dropped. They end at the facts that each command hands to its report, and say which report it returns. The claims are in src/commands.stet, and their terms are in src/promises.stet, src/outages.stet and src/covering.stet.
+The proofs start from the protocol and the schedule as they were parsed, with nothing dropped. They end at the facts that each command hands to its report, and say which report it returns. The claims are in src/commands.stet, and their terms are in src/promises.stet, src/revisions.stet, src/outages.stet and src/covering.stet.
 
 A *crash* here is a power cut at any point. It keeps every flushed write, has none that wasn't yet issued, and may keep, lose or tear each cached one. It *loses* if a write has reached the disk, even torn, or success has been announced, while a write that it waits for isn't intact, or anything that this write covers isn't. If an ordering's later write covers its earlier one, the later write only counts for that ordering if recovery accepts it. That recovery ignores a write whose checksum fails is an assumption about your system, and so is that ignoring it does no harm.
 
@@ -73,23 +95,28 @@ A *crash* here is a power cut at any point. It keeps every flushed write, has no
 - In a plan, every other ordering has a flush between its two ends. So has each write that the earlier end's checksum covers. No checksum excuses an announcement from waiting.
 - No crash makes a plan lose, on any ordering, dropped or not. Every schedule with fewer flushes has a crash that loses.
 - The chain of reasons is made of the protocol's own requirements, each leading to the next, with one ordering for each flush and none that was dropped.
-- Circular requirements get the report of a cycle from both commands, and never a schedule or a verdict. Checksums count as requirements here, so a ring of nothing but checksums is a cycle too, even if some schedule would never lose.
+- Circular requirements get the report of a cycle from every command, and never a schedule or a verdict. Checksums count as requirements here, so a ring of nothing but checksums is a cycle too, even if some schedule would never lose.
 - Otherwise, `check` calls a schedule safe just when no crash loses. Its two numbers are the schedule's own flushes, and the fewest that a safe schedule can have.
 - A crash example is a possible crash, and it breaks the ordering that it cites.
+- `revise` says that no flush can help just when every placing of flushes in that order has a crash that loses. It then cites one of the protocol's requirements, whose stretch has no room for a flush.
+- Otherwise no crash makes the order lose with the flushes that it places. Every placing with fewer has a crash that loses, and no safe one with as few keeps more of the schedule's own.
+- A revision has one reason for each flush. Each is one of the protocol's own requirements and wasn't dropped, and its flush is the only one in its stretch. The stretches don't overlap.
+- A revision calls the schedule safe as written just when no crash loses. Its number for another order is the fewest that any safe schedule can have.
 - The planner puts each event in the earliest round that the remaining requirements allow, if no checksum goes ahead of what it covers. This is claimed in src/planner.stet, and not of the command.
-- Once the input is parsed, both commands come to an end, with an answer or a panic.
+- Once the input is parsed, every command comes to an end, with an answer or a panic.
 
 **Checked on every call:** each step of a reported cycle is one of the protocol's requirements, and the last leads back to the first. If the graph library ever found a false cycle, the program would panic and not print it.
 
 **Only tested:**
-- That the parsers read the text as it's meant. All that's proved is that links name declared events, that only writes are waited for or hold checksums, and that a schedule has a round for each event.
+- That the parsers read the text as it's meant. All that's proved is that links name declared events, that only writes are waited for or hold checksums, and that a schedule has a round and a position of its own for each event.
 - The wording of the reports, including the printed schedule and the line at which the power fails, and the files and exit codes.
-- Which crash is shown, and where a cycle begins.
+- That a printed revision has the schedule's statements in their order, with the flushes where they were placed, and counts and marks them rightly. So it's also only tested that revising a revision changes no flush.
+- Which crash is shown, where a cycle begins, which of several equally good placings a revision has, and which requirements it cites.
 - That the program doesn't panic.
 
-On random protocols of up to six writes and three announcements, the printed answers are read back and judged by a model that tries every crash, torn writes included, and every shorter schedule.
+On random protocols of up to six writes and three announcements, the printed answers are read back and judged by a model that tries every crash, torn writes included, every shorter schedule, and every placing of flushes in a schedule's order.
 
 ## Speed
-A chain of a million writes takes about 0.6 s and 200 MB to plan, and the same to check. The work is linear unless several checksums cover the same writes. Then it can be quadratic: two chained logs over the same blocks, with a million writes in all, take about 10 s, and a million writes that each cover two others at random take two minutes.
+A chain of a million writes takes about 0.6 s and 200 MB to plan, about as long and 230 MB to check, and about a second and 280 MB to revise. The work is linear unless several checksums cover the same writes. Then it can be quadratic: two chained logs over the same blocks, with a million writes in all, take about 10 s, and a million writes that each cover two others at random take two minutes.
 
 Each file can be up to 2 GiB, but memory may run out sooner. An ordering takes about 65 bytes, so a protocol of one-letter names can need over 30 times its size.
