@@ -29,6 +29,11 @@ test "an early flush isn't kept if that loses two later ones" {
   expect placed([(0, 2), (1, 3), (2, 4), (3, 5), (4, 6)], [1, 4, 6]) == [2, 4, 6]
 }
 
+test "if keeping one flush would cost another that's kept, the later placing wins" {
+  expect placed([(0, 2), (1, 3), (2, 4)], [1, 4]) == [2, 4]
+  expect placed([(0, 1), (1, 3), (2, 4), (3, 5)], [2, 5]) == [1, 3, 5]
+}
+
 test "of the reasons that end together, the first that's listed is given" {
   ends: List<(Position, Position)> = [(5, 8), (1, 3), (2, 8), (0, 3), (2, 3), (3, 8), (7, 8)]
   expect best(numbered(ends), [], event_count).reasons.map(reason => reason.link.line) == [2, 1]
