@@ -140,15 +140,8 @@ pub fn revise(protocol: Protocol, written: HandWritten) -> Answer {
   proof revisions.stretches_give_safety(required, found.flushes, positions, links)
 
   was_safe = find_crash(protocol, dependencies, written.schedule) is none
-  Answer {
-    text: report.revision(
-      protocol,
-      written,
-      found,
-      was_safe,
-      fewest_flushes(protocol, dependencies),
-    ),
-  }
+  fewest = fewest_flushes(protocol, dependencies)
+  Answer { text: report.revision(protocol, written, found, was_safe, fewest) }
 }
 
 fn find_crash(protocol: Protocol, dependencies: Dependencies, schedule: Schedule) -> Crash? {
