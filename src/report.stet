@@ -130,8 +130,8 @@ pub fn hopeless(protocol: Protocol, written: HandWritten, stretch: Stretch) -> T
 
   waiting = stretch.link.later
   awaited = written.order[stretch.start]
-  out.add("But the schedule has {protocol.name(waiting)} (line {written.lines[waiting]}) ")
-  out.add("ahead of {protocol.name(awaited)} (line {written.lines[awaited]}).\n")
+  out.add("But the schedule has {protocol.name(waiting)} (line {written.lines[stretch.end]}) ")
+  out.add("ahead of {protocol.name(awaited)} (line {written.lines[stretch.start]}).\n")
   out
 }
 

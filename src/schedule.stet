@@ -64,9 +64,9 @@ pub data Flush { position: Position, line: u32 }
 // A schedule that was read from text, and where everything stands there.
 pub data HandWritten {
   schedule: Schedule,
-  lines: List<u32>,           // By event.
   positions: List<Position>,  // By event.
   order: List<EventId>,       // By position.
+  lines: List<u32>,           // By position.
   flushes: List<Flush>,
 }
 
@@ -85,7 +85,7 @@ pub fn HandWritten.parse(text: Str, protocol: Protocol) -> HandWritten {
   var draft = Draft { places: List.filled(protocol.events.size, none) }
   syntax.each_statement(text, statement => draft.add(statement, protocol))
 
-  var rounds = List<Round>(), lines = List<u32>(), positions = List<Position>()
+  var rounds = List<Round>(), positions = List<Position>()
   for event, found in draft.places {
     place = found else fail Mistake {
       line: none,
@@ -93,22 +93,23 @@ pub fn HandWritten.parse(text: Str, protocol: Protocol) -> HandWritten {
     }
 
     rounds.push(place.round)
-    lines.push(place.line)
     positions.push(place.position)
   }
 
   schedule = Schedule { rounds, flush_count: u32(draft.flushes.size) }
-  HandWritten { schedule, lines, positions, order: take draft.order, flushes: take draft.flushes }
+  HandWritten {
+    schedule,
+    positions,
+    order: take draft.order,
+    lines: take draft.lines,
+    flushes: take draft.flushes,
+  }
 }
 
 // Returns the line of the last event in a round, which mustn't be empty.
 pub fn HandWritten.last_line(self, round: Round) -> u32 {
-  var last: u32 = 0
-  for event, line in @lines {
-    if @schedule.rounds[event] == round { last = max(last, line) }
-  }
-
-  last
+  end = if @flushes.get(round) is some(flush) { Int(flush.position) } else { @order.size }
+  @lines[end - 1]
 }
 
 // Prints the schedule's statements with flushes at these rising positions, in place of its own.
@@ -145,14 +146,17 @@ pub fn HandWritten.format(self, flushes: [Position], protocol: Protocol) -> Text
 }
 
 fn HandWritten.is_between_lines(self, position: Int) -> Bool {
-  position == 0
-    or position == @order.size
-    or @lines[@order[position - 1]] != @lines[@order[position]]
+  position == 0 or position == @order.size or @lines[position - 1] != @lines[position]
 }
 
-type Place { round: Round, line: u32, position: Position }
+type Place { round: Round, position: Position }
 
-type Draft { places: List<Place?>, order: List<EventId> = [], flushes: List<Flush> = [] }
+type Draft {
+  places: List<Place?>,
+  order: List<EventId> = [],
+  lines: List<u32> = [],
+  flushes: List<Flush> = [],
+}
   claim every found in @places {
     if found is some(place) { place.round <= @flushes.size }
   }
@@ -179,15 +183,11 @@ fn Draft.place(edit self, kind: EventKind, statement: Statement, protocol: Proto
   for name in statement.words {
     event = protocol.find(name, kind, statement)
     if @places[event] is some(place) {
-      fail statement.mistake("`{name}` is already on line {place.line}")
+      fail statement.mistake("`{name}` is already on line {@lines[place.position]}")
     }
 
-    @places[event] = Place {
-      round: u32(@flushes.size),
-      line: statement.line,
-      position: u32(@order.size),
-    }
-
+    @places[event] = Place { round: u32(@flushes.size), position: u32(@order.size) }
     @order.push(event)
+    @lines.push(statement.line)
   }
 }

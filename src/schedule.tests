@@ -4,9 +4,9 @@ test "an event's round is the number of flushes before it" {
   text = "flush\nwrite b\nwrite a  # late\nflush\nflush\nannounce ok\nwrite c\nflush"
   expect HandWritten.parse(text, sample()) == HandWritten {
     schedule: Schedule { rounds: [1, 1, 3, 3], flush_count: 4 },
-    lines: [3, 2, 7, 6],
     positions: [1, 0, 3, 2],
     order: [1, 0, 3, 2],
+    lines: [2, 3, 6, 7],
     flushes: [
       Flush { position: 0, line: 1 },
       Flush { position: 2, line: 4 },
