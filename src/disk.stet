@@ -2,7 +2,11 @@
 // any time and in any order, and only a flush makes it move them all.
 import ./protocol { EventId }
 
-pub type State = unwritten | cached | durable
+pub type State =
+  | unwritten
+  | timed_out  // Nobody knows what became of its attempts so far, and no flush vouches for them.
+  | cached
+  | durable
 
 // What a power cut leaves of a write on the medium.
 pub type Trace = absent | torn | whole
@@ -10,7 +14,7 @@ pub type Trace = absent | torn | whole
 pub spec fn State.can_leave(self, trace: Trace) -> Bool {
   match self {
     :unwritten => trace == :absent
-    :cached => true
+    :timed_out | :cached => true
     :durable => trace == :whole
   }
 }
@@ -36,6 +40,13 @@ pub fn SimulatedDisk.new(event_count: Size) -> SimulatedDisk {
   SimulatedDisk { states: List.filled(event_count, State.unwritten), cache: [] }
 }
 
+// Sends an attempt that isn't the write's last.
+pub fn SimulatedDisk.time_out(edit self, write: EventId) {
+  require @states.get(write) is some(:unwritten | :timed_out)
+
+  @states[write] = :timed_out
+}
+
 pub fn SimulatedDisk.write(edit self, write: EventId) {
   @states[write] = :cached
   @cache.push(write)
@@ -51,10 +62,11 @@ pub fn SimulatedDisk.flush(edit self) {
   @cache.clear()
 }
 
-// Cuts the power when every cached write but `straggler` has reached the medium.
+// Cuts the power when every write that has been sent, except `straggler`, has reached the medium.
 pub fn SimulatedDisk.cut_power(self, straggler: EventId) -> List<Fate> {
   List.filled_by(@states.size, write => match @states[write] {
     :unwritten => Fate.unwritten
+    :timed_out => if write == straggler { Fate.unwritten } else { Fate.landed }
     :cached => if write == straggler { Fate.lost } else { Fate.landed }
     :durable => Fate.flushed
   })
@@ -68,4 +80,17 @@ test "a power cut only loses a write that's still in the cache" {
   disk.write(2)
   expect disk.cut_power(1) == [:flushed, :lost, :landed, :unwritten]
   expect disk.cut_power(each(0, 3)) == [:flushed, :landed, :landed, :unwritten]
+}
+
+test "no flush vouches for an attempt that timed out" {
+  var disk = SimulatedDisk(2)
+  disk.time_out(0)
+  disk.flush()
+  expect disk.cut_power(0) == [:unwritten, :unwritten]
+  expect disk.cut_power(1) == [:landed, :unwritten]
+
+  disk.write(0)
+  expect disk.cut_power(0) == [:lost, :unwritten]
+  disk.flush()
+  expect disk.cut_power(0) == [:flushed, :unwritten]
 }
