@@ -5,24 +5,27 @@ import ./disk { Fate, SimulatedDisk, State }
 import ./outages
 import ./protocol { EventId, EventKind, Link }
 import ./rules { is_chain, is_safe }
-import ./schedule { Round, Schedule }
+import ./schedule { Attempts, Round, Schedule }
 
 pub data Crash {
-  broken: Link,           // The power fails at the end of the round of this ordering's later event.
-  missing: EventId,       // The write that the ordering waits for, and that isn't on the disk.
+  broken: Link,  // The power fails at the end of the round in which its later event begins.
+  missing: EventId,  // The write that the ordering waits for, and that isn't on the disk.
   checksums: List<Link>,  // These lead from `missing` to `broken.earlier`, if the two differ.
-  fates: List<Fate>,      // By event. An announcement is never written.
+  fates: List<Fate>,  // By event. An announcement is never written.
 }
 
-// A power cut keeps all that was flushed, may keep or lose what's cached, and invents nothing.
-pub spec fn Crash.is_possible(self, kinds: [EventKind], rounds: [Round]) -> Bool {
+// A power cut keeps all that was flushed, may keep or lose what else was sent, and invents nothing.
+pub spec fn Crash.is_possible(self, kinds: [EventKind], rounds: [Attempts]) -> Bool {
   @fates.size == kinds.size
     and rounds.size == kinds.size
     and @broken.later < rounds.size
     and every event, fate in @fates {
-      if kinds[event] == :announcement or rounds[event] > rounds[@broken.later] {
+      round = rounds[@broken.later].first
+      if kinds[event] == :announcement or rounds[event].first > round {
         fate == :unwritten
-      } else if rounds[event] < rounds[@broken.later] {
+      } else if rounds[event].last > round {
+        fate is :landed | :unwritten
+      } else if rounds[event].last < round {
         fate == :flushed
       } else {
         fate is :landed | :lost
@@ -53,20 +56,20 @@ pub fn find(dependencies: Dependencies, kinds: [EventKind], schedule: Schedule) 
   rounds = schedule.rounds
   completion = Completion(links, rounds)
   unflushed = links.filter(link => {
-    link.kind == :ordering and completion.rounds[link.earlier] >= rounds[link.later]
+    link.kind == :ordering and completion.rounds[link.earlier] >= rounds[link.later].first
   })
 
-  broken = unflushed.min_by(link => (rounds[link.later], link.line)) else {
+  broken = unflushed.min_by(link => (rounds[link.later].first, link.line)) else {
     proof rules.completion_is_safe(rounds, completion.rounds, links)
     return none
   }
 
-  round = rounds[broken.later]
+  round = rounds[broken.later].first
   (missing, checksums) = completion.unflushed_part(broken, links, rounds)
   Crash { broken, missing, checksums, fates: run(schedule, kinds, round).cut_power(missing) }
 }
 
-spec fn state_in(round: Int, kind: EventKind, issued: Round) -> State {
+spec fn state_in(round: Int, kind: EventKind, issued: Attempts) -> State {
   if kind == :announcement { :unwritten } else { outages.state_at(round, issued) }
 }
 
@@ -83,6 +86,13 @@ fn run(schedule: Schedule, kinds: [EventKind], last_round: Round) -> SimulatedDi
   for round in 0..Int(last_round) + 1 {
     if round > 0 { disk.flush() }
     issue(edit disk, groups[round], kinds)
+  }
+
+  // No flush affects an attempt that timed out, so it doesn't matter just when it was sent.
+  for event, round in schedule.rounds {
+    if kinds[event] == :write and round.first <= last_round < round.last {
+      disk.time_out(u32(event))
+    }
   }
 
   disk

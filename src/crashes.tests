@@ -33,3 +33,22 @@ test "the earliest crash is the one that's shown" {
   description = "write a b c d\nneed a before b\nneed c before d"
   expect crash_in(description, "write c d\nflush\nwrite a b")?.broken.line == 3
 }
+
+// Each pair has the rounds of a write's first and last attempts.
+fn fates_with(rounds: [(Round, Round)]) -> List<Fate>? {
+  protocol = Protocol.parse("write a b c\nneed a before b")
+  attempts = rounds.map(((first, last)) => Attempts { first, last })
+  schedule = Schedule { rounds: attempts, flush_count: 2 }
+  find(Dependencies(3, protocol.links), protocol.events.values(), schedule)?.fates
+}
+
+test "a flush has to follow the awaited write's last attempt" {
+  expect fates_with([(0, 1), (2, 2), (0, 0)]) is none
+  expect fates_with([(0, 1), (1, 1), (0, 0)]) == [:lost, :landed, :flushed]
+  expect fates_with([(0, 2), (1, 1), (0, 0)]) == [:unwritten, :landed, :flushed]
+}
+
+test "an attempt that timed out may be on the disk, but is never flushed" {
+  expect fates_with([(0, 0), (0, 1), (1, 2)]) == [:lost, :landed, :unwritten]
+  expect fates_with([(1, 1), (1, 1), (0, 2)]) == [:lost, :landed, :landed]
+}

@@ -4,18 +4,20 @@ import ./covering { covers, depends_on, is_checksum_chain, is_needless, is_prune
 import ./disk { State, Trace }
 import ./protocol { Link }
 import ./rules { Chain, are_within, is_chain, is_flushed, is_safe }
+import ./schedule { Attempts }
 
 // The power fails at some point in a round. `traces` has what's left of each event, where an
 // announcement that was made counts as whole.
 pub spec data Outage { round: Int, traces: List<Trace> }
 
 // The state of a write once all of this round's have been issued. A power cut that comes sooner
-// leaves nothing new, since any cached write may be lost.
-pub spec fn state_at(round: Int, issued: Int) -> State {
-  if issued > round { :unwritten } else if issued == round { :cached } else { :durable }
+// leaves nothing new, since any attempt may be lost until it's flushed.
+pub spec fn state_at(round: Int, issued: Attempts) -> State {
+  if round < issued.first { return :unwritten }
+  if round < issued.last { :timed_out } else if round == issued.last { :cached } else { :durable }
 }
 
-pub spec fn Outage.is_possible(self, rounds: [u32]) -> Bool {
+pub spec fn Outage.is_possible(self, rounds: [Attempts]) -> Bool {
   @traces.size == rounds.size
     and every event, trace in @traces { state_at(@round, rounds[event]).can_leave(trace) }
 }
@@ -40,7 +42,7 @@ pub spec fn Outage.breaks(self, links: [Link], link: Link) -> Bool {
 }
 
 // No crash can break a requirement.
-pub spec fn never_loses(rounds: [u32], links: [Link]) -> Bool {
+pub spec fn never_loses(rounds: [Attempts], links: [Link]) -> Bool {
   every outage: Outage {
     if outage.is_possible(rounds) {
       every link in links { not outage.breaks(links, link) }
@@ -50,18 +52,18 @@ pub spec fn never_loses(rounds: [u32], links: [Link]) -> Bool {
 
 // Each ordering that no checksum makes unnecessary has a flush between its two ends, and so has
 // each write that its earlier end covers.
-pub spec fn has_every_flush(rounds: [u32], links: [Link]) -> Bool {
+pub spec fn has_every_flush(rounds: [Attempts], links: [Link]) -> Bool {
   are_within(links, rounds.size) and every link in links {
     if link.kind == :ordering and not is_needless(links, link) {
       every write, round in rounds {
-        if depends_on(links, link.earlier, write) { round < rounds[link.later] }
+        if depends_on(links, link.earlier, write) { round.last < rounds[link.later].first }
       }
     }
   }
 }
 
 // Those flushes are enough, even for the orderings that were dropped.
-pub proof fn flushes_prevent_loss(rounds: [u32], links: [Link]) {
+pub proof fn flushes_prevent_loss(rounds: [Attempts], links: [Link]) {
   require has_every_flush(rounds, links)
   claim never_loses(rounds, links)
 
@@ -83,21 +85,21 @@ pub proof fn flushes_prevent_loss(rounds: [u32], links: [Link]) {
 }
 
 // Each of them is needed. Without one, the disk could lose a write and keep a later one.
-pub proof fn loss_needs_flushes(rounds: [u32], links: [Link]) {
+pub proof fn loss_needs_flushes(rounds: [Attempts], links: [Link]) {
   require are_within(links, rounds.size), never_loses(rounds, links)
   claim has_every_flush(rounds, links)
 
   prove every link in links {
     if link.kind == :ordering and not is_needless(links, link) {
       every write, round in rounds {
-        if depends_on(links, link.earlier, write) { round < rounds[link.later] }
+        if depends_on(links, link.earlier, write) { round.last < rounds[link.later].first }
       }
     }
   } by {
-    last = rounds[link.later]
-    traces = rounds.map(round => if round < last {
+    last = rounds[link.later].first
+    traces = rounds.map(round => if round.last < last {
       Trace.whole
-    } else if round == last {
+    } else if round.first <= last {
       Trace.torn
     } else {
       Trace.absent
@@ -111,41 +113,43 @@ pub proof fn loss_needs_flushes(rounds: [u32], links: [Link]) {
 }
 
 // The planner and the search for a crash work on the links that are kept, and speak of chains.
-pub proof fn safe_has_every_flush(rounds: [u32], kept: [Link], links: [Link]) {
+pub proof fn safe_has_every_flush(rounds: [Attempts], kept: [Link], links: [Link]) {
   require is_pruned(kept, links), are_within(links, rounds.size), is_safe(rounds, kept)
   claim has_every_flush(rounds, links)
 
   prove every link in links {
     if link.kind == :ordering and not is_needless(links, link) {
       every write, round in rounds {
-        if depends_on(links, link.earlier, write) { round < rounds[link.later] }
+        if depends_on(links, link.earlier, write) { round.last < rounds[link.later].first }
       }
     }
   } by {
     prove every write, round in rounds {
-      if depends_on(links, link.earlier, write) { round < rounds[link.later] }
+      if depends_on(links, link.earlier, write) { round.last < rounds[link.later].first }
     } by {
       safe_flushes(rounds, kept, link, write)
     }
   }
 }
 
-proof fn safe_flushes(rounds: [u32], links: [Link], link: Link, write: Int) {
+proof fn safe_flushes(rounds: [Attempts], links: [Link], link: Link, write: Int) {
   require is_safe(rounds, links), links.has(link), link.kind == :ordering
   require depends_on(links, link.earlier, write)
-  claim write < rounds.size and link.later < rounds.size and rounds[write] < rounds[link.later]
+  claim write < rounds.size
+    and link.later < rounds.size
+    and rounds[write].last < rounds[link.later].first
 
   rules.chain_is_flushed(Chain { links: [link] }, links, rounds)
   prove every chain: Chain {
     if is_checksum_chain(chain.links, links, write, link.earlier) {
-      write < rounds.size and rounds[write] < rounds[link.later]
+      write < rounds.size and rounds[write].last < rounds[link.later].first
     }
   } by {
     rules.chain_is_flushed(Chain { links: chain.links + [link] }, links, rounds)
   }
 }
 
-pub proof fn every_flush_is_safe(rounds: [u32], kept: [Link], links: [Link]) {
+pub proof fn every_flush_is_safe(rounds: [Attempts], kept: [Link], links: [Link]) {
   require is_pruned(kept, links), has_every_flush(rounds, links)
   claim is_safe(rounds, kept)
 
@@ -159,7 +163,7 @@ pub proof fn every_flush_is_safe(rounds: [u32], kept: [Link], links: [Link]) {
 // Walks a chain from `at`, carrying a write that's no earlier than the chain's first, and that the
 // link at `at` depends on.
 proof fn follow_chain(
-  rounds: [u32],
+  rounds: [Attempts],
   kept: [Link],
   links: [Link],
   chain: [Link],
@@ -170,7 +174,7 @@ proof fn follow_chain(
   require 0 <= at < chain.size,
     0 <= write < rounds.size,
     depends_on(links, chain[at].earlier, write)
-  require chain[0].earlier < rounds.size and rounds[chain[0].earlier] <= rounds[write]
+  require chain[0].earlier < rounds.size and rounds[chain[0].earlier].last <= rounds[write].last
   claim is_flushed(chain, rounds)
   decreases chain.size - at
 

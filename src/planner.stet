@@ -2,7 +2,7 @@
 import ./dependencies { Dependencies }
 import ./protocol { EventId, Link }
 import ./rules { are_in_order, is_chain, is_safe, keeps_links, ordering_count }
-import ./schedule { Round, Schedule }
+import ./schedule { Attempts, Round, Schedule }
 
 // `chain` is a longest chain of dependencies, with an ordering for each of the schedule's flushes.
 pub data Plan { schedule: Schedule, chain: List<Link> }
@@ -25,15 +25,18 @@ spec fn are_earliest(rounds: [Round], links: [Link]) -> Bool {
 
 pub fn plan(dependencies: Dependencies) -> Plan {
   spec links = dependencies.links
+  claim every round in result.schedule.rounds { round.first == round.last }
   claim result.schedule.rounds.size == dependencies.event_count and result.schedule.is_in_range()
-  claim keeps_links(result.schedule.rounds, links) and is_safe(result.schedule.rounds, links)
+  claim keeps_links(result.schedule.rounds.map(round => round.last), links)
+    and is_safe(result.schedule.rounds, links)
   claim is_chain(result.chain, links)
     and ordering_count(result.chain) == result.schedule.flush_count
   claim needs_at_least(links, result.schedule.flush_count)
-  claim are_earliest(result.schedule.rounds, links)
+  claim are_earliest(result.schedule.rounds.map(round => round.last), links)
 
   placement = place(dependencies)
-  proof rules.completion_is_safe(placement.rounds, placement.rounds, links)
+  rounds = placement.rounds.map(round => Attempts.once(round))
+  proof rules.completion_is_safe(rounds, placement.rounds, links)
   last = placement.rounds.find_max_by(round => round)
     else return Plan { schedule: Schedule { rounds: [], flush_count: 0 }, chain: [] }
 
@@ -45,7 +48,7 @@ pub fn plan(dependencies: Dependencies) -> Plan {
     rules.chain_needs_flushes(chain, links, other.rounds, other.flush_count)
   }
 
-  Plan { schedule: Schedule { rounds: placement.rounds, flush_count }, chain }
+  Plan { schedule: Schedule { rounds, flush_count }, chain }
 }
 
 // Each event's round and, unless that's 0, the position of the link that holds it back so far.

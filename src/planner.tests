@@ -4,7 +4,7 @@ import ./protocol { Protocol }
 fn outline(description: Str) -> (List<Round>, List<u32>) {
   protocol = Protocol.parse(description)
   found = plan(Dependencies(protocol.events.size, protocol.links))
-  (found.schedule.rounds, found.chain.map(link => link.line))
+  (found.schedule.rounds.map(round => round.last), found.chain.map(link => link.line))
 }
 
 test "with no orderings there are no flushes" {

@@ -7,7 +7,7 @@ import ./outages { Outage, has_every_flush, never_loses }
 import ./planner { needs_at_least }
 import ./protocol { EventKind, Link, Protocol }
 import ./rules { Chain, is_chain, is_safe, ordering_count }
-import ./schedule { Schedule }
+import ./schedule { Attempts, Schedule }
 
 // The schedule has every event, and no crash can break a requirement.
 pub spec fn is_sound(schedule: Schedule, protocol: Protocol) -> Bool {
@@ -30,22 +30,23 @@ pub spec fn explains(chain: [Link], flush_count: Int, links: [Link]) -> Bool {
 }
 
 // Success is only announced once all that it waits for is flushed, whatever the checksums say.
-pub spec fn announcements_wait(rounds: [u32], protocol: Protocol) -> Bool {
+pub spec fn announcements_wait(rounds: [Attempts], protocol: Protocol) -> Bool {
   rounds.size == protocol.events.size and every link in protocol.links {
     if protocol.events.values()[link.later] == :announcement {
       every write, round in rounds {
-        if depends_on(protocol.links, link.earlier, write) { round < rounds[link.later] }
+        if depends_on(protocol.links, link.earlier, write) { round.last < rounds[link.later].first }
       }
     }
   }
 }
 
 // What a crash example leaves. It tears no write, and its round's announcements have been made.
-pub spec fn outage_of(crash: Crash, kinds: [EventKind], rounds: [u32]) -> Outage {
-  round = rounds.get(crash.broken.later) else 0
+pub spec fn outage_of(crash: Crash, kinds: [EventKind], rounds: [Attempts]) -> Outage {
+  round = rounds.get(crash.broken.later)?.first else 0
   traces = range_list(0, rounds.size).map(event => {
-    is_announced =
-      kinds.get(event) is some(:announcement) and rounds.get(event) is some(made) and made <= round
+    is_announced = kinds.get(event) is some(:announcement)
+      and rounds.get(event) is some(made)
+      and made.first <= round
     if is_announced or crash.fates.get(event) is some(:flushed | :landed) {
       Trace.whole
     } else {
@@ -57,7 +58,7 @@ pub spec fn outage_of(crash: Crash, kinds: [EventKind], rounds: [u32]) -> Outage
 }
 
 // The disk could produce this crash, and it breaks the requirement that it cites.
-pub spec fn is_real_loss(crash: Crash, rounds: [u32], protocol: Protocol) -> Bool {
+pub spec fn is_real_loss(crash: Crash, rounds: [Attempts], protocol: Protocol) -> Bool {
   kinds = protocol.events.values()
   outage = outage_of(crash, kinds, rounds)
   crash.is_possible(kinds, rounds)
@@ -66,7 +67,7 @@ pub spec fn is_real_loss(crash: Crash, rounds: [u32], protocol: Protocol) -> Boo
     and outage.breaks(protocol.links, crash.broken)
 }
 
-pub proof fn flushes_hold_announcements(rounds: [u32], protocol: Protocol) {
+pub proof fn flushes_hold_announcements(rounds: [Attempts], protocol: Protocol) {
   require rounds.size == protocol.events.size, has_every_flush(rounds, protocol.links)
   claim announcements_wait(rounds, protocol)
 }
@@ -91,7 +92,7 @@ pub proof fn plan_is_best(schedule: Schedule, kept: [Link], protocol: Protocol) 
 }
 
 // A crash that breaks a kept ordering is a loss for the whole protocol.
-pub proof fn crash_is_real(crash: Crash, rounds: [u32], kept: [Link], protocol: Protocol) {
+pub proof fn crash_is_real(crash: Crash, rounds: [Attempts], kept: [Link], protocol: Protocol) {
   spec kinds = protocol.events.values()
 
   require is_pruned(kept, protocol.links),

@@ -19,7 +19,7 @@ pub fn plan(protocol: Protocol, found: Plan, dropped: [Link]) -> Text {
 
   for link in found.chain {
     label = match link.kind {
-      :ordering => "flush {found.schedule.rounds[link.later]}:"
+      :ordering => "flush {found.schedule.rounds[link.later].first}:"
       :checksum => "     and"
     }
 
@@ -60,13 +60,13 @@ pub fn crash(protocol: Protocol, written: HandWritten, found: Crash) -> Text {
   for link in reverse found.checksums { out.add("  {describe(protocol, link)}\n") }
 
   rounds = written.schedule.rounds
-  round = rounds[found.broken.later]
+  round = rounds[found.broken.later].first
   out.add("\nSuppose the power fails just after line {written.last_line(round)} of the schedule:\n")
   for fate in Fate.all {
     out.add(row(protocol, fate.label, :write, event => found.fates[event] == fate))
   }
 
-  out.add(row(protocol, "announced", :announcement, event => rounds[event] <= round))
+  out.add(row(protocol, "announced", :announcement, event => rounds[event].first <= round))
 
   later = protocol.name(found.broken.later)
   missing = protocol.name(found.missing)

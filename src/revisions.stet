@@ -5,26 +5,29 @@ import ./outages { never_loses }
 import ./placing { are_rising, is_as_good }
 import ./protocol { Link }
 import ./rules { are_within }
-import ./schedule { Position, Round }
+import ./schedule { Attempts, Position, Round }
 import ./stretches { Stretch, are_served }
 
-spec fn flushes_up_to(position: Int, flushes: [Position]) -> Int {
-  flushes.count(flush => flush <= position)
+// No schedule has more flushes than a Round can count.
+spec fn round_at(position: Int, flushes: [Position]) -> Round {
+  u32(min(flushes.count(flush => flush <= position), u32.max_value()))
 }
 
-// Each event's round, if the events stay at their positions and these are the only flushes. No
-// schedule has more flushes than a Round can count.
-pub spec fn rounds_with(flushes: [Position], positions: [Position]) -> [Round] {
-  positions.map(position => u32(min(flushes_up_to(position, flushes), u32.max_value())))
+// Each event's rounds, if the attempts stay at their positions and these are the only flushes.
+pub spec fn rounds_with(flushes: [Position], positions: [Attempts]) -> [Attempts] {
+  positions.map(at => Attempts {
+    first: round_at(at.first, flushes),
+    last: round_at(at.last, flushes),
+  })
 }
 
 // No crash can break a requirement, if these are the flushes for this order.
-pub spec fn are_enough(flushes: [Position], positions: [Position], links: [Link]) -> Bool {
+pub spec fn are_enough(flushes: [Position], positions: [Attempts], links: [Link]) -> Bool {
   never_loses(rounds_with(flushes, positions), links)
 }
 
 // No flushes can make this order safe.
-pub spec fn is_hopeless(positions: [Position], links: [Link]) -> Bool {
+pub spec fn is_hopeless(positions: [Attempts], links: [Link]) -> Bool {
   every flushes: [Position] { not are_enough(flushes, positions, links) }
 }
 
@@ -32,7 +35,7 @@ pub spec fn is_hopeless(positions: [Position], links: [Link]) -> Bool {
 pub spec fn are_best(
   flushes: [Position],
   own: [Position],
-  positions: [Position],
+  positions: [Attempts],
   links: [Link],
 ) -> Bool {
   are_rising(flushes) and are_enough(flushes, positions, links) and every other: [Position] {
@@ -41,12 +44,12 @@ pub spec fn are_best(
 }
 
 // This is the stretch of one of the protocol's orderings, which no checksum makes unnecessary.
-pub spec fn is_required(stretch: Stretch, positions: [Position], links: [Link]) -> Bool {
+pub spec fn is_required(stretch: Stretch, positions: [Attempts], links: [Link]) -> Bool {
   stretch.is_of(links, positions) and not is_needless(links, stretch.link)
 }
 
 // There's a stretch for each requirement, and for nothing else.
-pub spec fn are_all_required(stretches: [Stretch], positions: [Position], links: [Link]) -> Bool {
+pub spec fn are_all_required(stretches: [Stretch], positions: [Attempts], links: [Link]) -> Bool {
   are_within(links, positions.size)
     and (every stretch in stretches { is_required(stretch, positions, links) })
     and every link in links {
@@ -59,7 +62,7 @@ pub spec fn are_all_required(stretches: [Stretch], positions: [Position], links:
 // The stretches of the links that are kept are those of the whole protocol.
 pub proof fn pruning_keeps_stretches(
   stretches: [Stretch],
-  positions: [Position],
+  positions: [Attempts],
   kept: [Link],
   links: [Link],
 ) {
@@ -78,7 +81,7 @@ pub proof fn pruning_keeps_stretches(
 }
 
 // Flushes that are enough leave no stretch without one.
-pub proof fn safety_needs_stretches(stretches: [Stretch], positions: [Position], links: [Link]) {
+pub proof fn safety_needs_stretches(stretches: [Stretch], positions: [Attempts], links: [Link]) {
   require are_all_required(stretches, positions, links)
   claim every flushes: [Position] {
     if are_enough(flushes, positions, links) { are_served(stretches, flushes) }
@@ -95,7 +98,7 @@ pub proof fn safety_needs_stretches(stretches: [Stretch], positions: [Position],
 pub proof fn stretches_give_safety(
   stretches: [Stretch],
   flushes: [Position],
-  positions: [Position],
+  positions: [Attempts],
   links: [Link],
 ) {
   require are_all_required(stretches, positions, links), are_served(stretches, flushes)

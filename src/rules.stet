@@ -1,5 +1,6 @@
 // The terms that the claims use. None of this is built into the program.
 import ./protocol { Link }
+import ./schedule { Attempts }
 
 pub spec fn are_within(links: [Link], event_count: Int) -> Bool {
   every link in links { link.earlier < event_count and link.later < event_count }
@@ -53,11 +54,11 @@ pub spec fn keeps_links(rounds: [u32], links: [Link]) -> Bool {
 }
 
 // If a chain ends with an ordering, a flush separates its first write from its last event.
-pub spec fn is_flushed(chain: [Link], rounds: [u32]) -> Bool {
+pub spec fn is_flushed(chain: [Link], rounds: [Attempts]) -> Bool {
   if chain.size > 0 and chain[chain.size - 1].kind == :ordering {
     first = chain[0].earlier
     last = chain[chain.size - 1].later
-    first < rounds.size and last < rounds.size and rounds[first] < rounds[last]
+    first < rounds.size and last < rounds.size and rounds[first].last < rounds[last].first
   } else {
     true
   }
@@ -65,32 +66,32 @@ pub spec fn is_flushed(chain: [Link], rounds: [u32]) -> Bool {
 
 // Nothing begins until all that it waits for is flushed, including whatever that covers. This asks
 // less than `keeps_links`, since a checksum may safely be written ahead of what it covers.
-pub spec fn is_safe(rounds: [u32], links: [Link]) -> Bool {
+pub spec fn is_safe(rounds: [Attempts], links: [Link]) -> Bool {
   every chain: Chain {
     if is_chain(chain.links, links) { is_flushed(chain.links, rounds) }
   }
 }
 
-pub proof fn chain_is_flushed(chain: Chain, links: [Link], rounds: [u32]) {
+pub proof fn chain_is_flushed(chain: Chain, links: [Link], rounds: [Attempts]) {
   require is_safe(rounds, links), is_chain(chain.links, links)
   claim is_flushed(chain.links, rounds)
 }
 
 // `complete` gives each write a round by which it and all that it covers have been issued, and
 // each ordering's later event comes after that.
-pub spec fn waits_for_completion(rounds: [u32], complete: [u32], links: [Link]) -> Bool {
+pub spec fn waits_for_completion(rounds: [Attempts], complete: [u32], links: [Link]) -> Bool {
   complete.size == rounds.size
     and are_within(links, rounds.size)
-    and (every event in 0..rounds.size { rounds[event] <= complete[event] })
+    and (every event in 0..rounds.size { rounds[event].last <= complete[event] })
     and every link in links {
       match link.kind {
-        :ordering => complete[link.earlier] < rounds[link.later]
+        :ordering => complete[link.earlier] < rounds[link.later].first
         :checksum => complete[link.earlier] <= complete[link.later]
       }
     }
 }
 
-pub proof fn completion_is_safe(rounds: [u32], complete: [u32], links: [Link]) {
+pub proof fn completion_is_safe(rounds: [Attempts], complete: [u32], links: [Link]) {
   require waits_for_completion(rounds, complete, links)
   claim is_safe(rounds, links)
 
@@ -101,7 +102,13 @@ pub proof fn completion_is_safe(rounds: [u32], complete: [u32], links: [Link]) {
   }
 }
 
-proof fn completion_rises(rounds: [u32], complete: [u32], links: [Link], chain: [Link], at: Int) {
+proof fn completion_rises(
+  rounds: [Attempts],
+  complete: [u32],
+  links: [Link],
+  chain: [Link],
+  at: Int,
+) {
   require waits_for_completion(rounds, complete, links),
     is_chain(chain, links),
     0 <= at < chain.size
@@ -111,9 +118,14 @@ proof fn completion_rises(rounds: [u32], complete: [u32], links: [Link], chain: 
 }
 
 // A safe schedule has at least as many flushes as any chain has orderings.
-pub proof fn chain_needs_flushes(chain: [Link], links: [Link], rounds: [u32], flush_count: u32) {
+pub proof fn chain_needs_flushes(
+  chain: [Link],
+  links: [Link],
+  rounds: [Attempts],
+  flush_count: u32,
+) {
   require is_chain(chain, links), is_safe(rounds, links)
-  require every round in rounds { round <= flush_count }
+  require every round in rounds { round.last <= flush_count }
   claim ordering_count(chain) <= flush_count
 
   count_from(chain, links, rounds, flush_count, 0, 0)
@@ -123,16 +135,17 @@ pub proof fn chain_needs_flushes(chain: [Link], links: [Link], rounds: [u32], fl
 proof fn count_from(
   chain: [Link],
   links: [Link],
-  rounds: [u32],
+  rounds: [Attempts],
   flush_count: u32,
   start: Int,
   at: Int,
 ) {
   require is_chain(chain, links), is_safe(rounds, links)
-  require every round in rounds { round <= flush_count }
+  require every round in rounds { round.last <= flush_count }
   require 0 <= start <= at <= chain.size
   require start == 0 or chain[start - 1].later < rounds.size
-  require ordering_count(chain[..at]) <= if start == 0 { 0 } else { rounds[chain[start - 1].later] }
+  require ordering_count(chain[..at])
+    <= if start == 0 { 0 } else { rounds[chain[start - 1].later].first }
   claim ordering_count(chain) <= flush_count
   decreases chain.size - at
 

@@ -6,11 +6,17 @@ import ./syntax { Mistake, Statement }
 // may reorder the writes in a round, so a schedule doesn't keep their order.
 pub type Round = u32
 
-// `rounds` has each event's round.
-pub data Schedule { rounds: List<Round>, flush_count: Round }
+// The rounds, or the positions, of an event's first and last attempts. Any attempt may reach the
+// disk, so a write begins with its first. But a flush only vouches for its last.
+pub data Attempts { first: u32, last: u32 } where first <= last
+
+pub fn Attempts.once(at: u32) -> Attempts { Attempts { first: at, last: at } }
+
+// `rounds` is by event.
+pub data Schedule { rounds: List<Attempts>, flush_count: Round }
 
 pub spec fn Schedule.is_in_range(self) -> Bool {
-  every round in @rounds { round <= @flush_count }
+  every round in @rounds { round.last <= @flush_count }
 }
 
 // It has a place for each of this many events.
@@ -18,23 +24,24 @@ pub spec fn Schedule.places(self, event_count: Int) -> Bool {
   @rounds.size == event_count and @is_in_range()
 }
 
-// Returns the events of each round.
+// Returns the events whose last attempt is in each round.
 pub fn Schedule.groups(self) -> List<List<EventId>> {
   claim result.size == @flush_count + 1
   claim every event, round in @rounds {
-    round < result.size and any member in result[round] { member == event }
+    round.last < result.size and any member in result[round.last] { member == event }
   }
 
   claim every round, group in result {
-    every event in group { event < @rounds.size and @rounds[event] == round }
+    every event in group { event < @rounds.size and @rounds[event].last == round }
   }
 
   var groups = List.filled(Int(@flush_count) + 1, List<EventId>())
-  for event, round in @rounds { groups[round].push(u32(event)) }
+  for event, round in @rounds { groups[round.last].push(u32(event)) }
 
   groups
 }
 
+// Prints a schedule that repeats nothing, such as a plan.
 pub fn Schedule.format(self, protocol: Protocol) -> Text {
   var out = ""
   for round, events in @groups() {
@@ -64,7 +71,7 @@ pub data Flush { position: Position, line: u32 }
 // A schedule that was read from text, and where everything stands there.
 pub data HandWritten {
   schedule: Schedule,
-  positions: List<Position>,  // By event.
+  positions: List<Attempts>,  // By event.
   order: List<EventId>,       // By position.
   lines: List<u32>,           // By position.
   flushes: List<Flush>,
@@ -73,7 +80,7 @@ pub data HandWritten {
 // Each of this many events has a position, and is what stands there.
 pub spec fn HandWritten.orders(self, event_count: Int) -> Bool {
   @positions.size == event_count and every event, position in @positions {
-    @order.get(position) is some(found) and found == event
+    @order.get(position.first) == u32(event) and @order.get(position.last) == u32(event)
   }
 }
 
@@ -85,7 +92,7 @@ pub fn HandWritten.parse(text: Str, protocol: Protocol) -> HandWritten {
   var draft = Draft { places: List.filled(protocol.events.size, none) }
   syntax.each_statement(text, statement => draft.add(statement, protocol))
 
-  var rounds = List<Round>(), positions = List<Position>()
+  var rounds = List<Attempts>(), positions = List<Attempts>()
   for event, found in draft.places {
     place = found else fail Mistake {
       line: none,
@@ -149,7 +156,7 @@ fn HandWritten.is_between_lines(self, position: Int) -> Bool {
   position == 0 or position == @order.size or @lines[position - 1] != @lines[position]
 }
 
-type Place { round: Round, position: Position }
+type Place { round: Attempts, position: Attempts }
 
 type Draft {
   places: List<Place?>,
@@ -158,11 +165,12 @@ type Draft {
   flushes: List<Flush> = [],
 }
   claim every found in @places {
-    if found is some(place) { place.round <= @flushes.size }
+    if found is some(place) { place.round.last <= @flushes.size }
   }
   claim every event, found in @places {
     if found is some(place) {
-      @order.get(place.position) is some(placed) and placed == event
+      @order.get(place.position.first) == u32(event)
+        and @order.get(place.position.last) == u32(event)
     }
   }
 
@@ -183,10 +191,14 @@ fn Draft.place(edit self, kind: EventKind, statement: Statement, protocol: Proto
   for name in statement.words {
     event = protocol.find(name, kind, statement)
     if @places[event] is some(place) {
-      fail statement.mistake("`{name}` is already on line {@lines[place.position]}")
+      fail statement.mistake("`{name}` is already on line {@lines[place.position.first]}")
     }
 
-    @places[event] = Place { round: u32(@flushes.size), position: u32(@order.size) }
+    @places[event] = Place {
+      round: Attempts.once(u32(@flushes.size)),
+      position: Attempts.once(u32(@order.size)),
+    }
+
     @order.push(event)
     @lines.push(statement.line)
   }

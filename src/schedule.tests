@@ -1,10 +1,12 @@
 fn sample() -> Protocol { Protocol.parse("write a b c\nannounce ok after a") }
 
+fn once(places: [u32]) -> List<Attempts> { places.map(at => Attempts.once(at)) }
+
 test "an event's round is the number of flushes before it" {
   text = "flush\nwrite b\nwrite a  # late\nflush\nflush\nannounce ok\nwrite c\nflush"
   expect HandWritten.parse(text, sample()) == HandWritten {
-    schedule: Schedule { rounds: [1, 1, 3, 3], flush_count: 4 },
-    positions: [1, 0, 3, 2],
+    schedule: Schedule { rounds: once([1, 1, 3, 3]), flush_count: 4 },
+    positions: once([1, 0, 3, 2]),
     order: [1, 0, 3, 2],
     lines: [2, 3, 6, 7],
     flushes: [
@@ -18,19 +20,19 @@ test "an event's round is the number of flushes before it" {
 
 test "the events of a line are in order from left to right" {
   written = HandWritten.parse("write c a b\nannounce ok", sample())
-  expect written.order == [2, 0, 1, 3] and written.positions == [1, 2, 0, 3]
+  expect written.order == [2, 0, 1, 3] and written.positions == once([1, 2, 0, 3])
 }
 
 test "a line can make several announcements, and any line can give a reason" {
   protocol = Protocol.parse("write a\nannounce ok after a\nannounce done after a")
   written = HandWritten.parse("write a: why\nflush: why\nannounce ok done: why", protocol)
-  expect written.schedule == Schedule { rounds: [0, 1, 1], flush_count: 1 }
+  expect written.schedule == Schedule { rounds: once([0, 1, 1]), flush_count: 1 }
 }
 
 type EarlyRound = u32 where it <= 3
 
 test "a schedule reads back as it was printed" (rounds: [EarlyRound; 4]) {
-  schedule = Schedule { rounds: rounds.map(round => u32(round)), flush_count: 3 }
+  schedule = Schedule { rounds: rounds.map(round => Attempts.once(round)), flush_count: 3 }
   expect HandWritten.parse(schedule.format(sample()), sample()).schedule == schedule
 }
 

@@ -2,20 +2,21 @@
 import ./completion { Completion, is_last }
 import ./dependencies { Dependencies }
 import ./protocol { Link }
-import ./schedule { Position }
+import ./schedule { Attempts, Position }
 
-// A stretch starts at the link's earlier write or any that it covers, whichever comes last, and
-// ends at the link's later event. It needs a flush at a position above `start`, and up to `end`.
+// A stretch starts at the last attempt of the link's earlier write or of any that it covers, and
+// ends at the first attempt of the link's later event. It needs a flush at a position above
+// `start`, and up to `end`.
 pub data Stretch { link: Link, start: Position, end: Position }
 
 pub spec fn Stretch.holds(self, flush: Int) -> Bool { @start < flush <= @end }
 
 // This is the stretch of one of these links' orderings.
-pub spec fn Stretch.is_of(self, links: [Link], positions: [Position]) -> Bool {
+pub spec fn Stretch.is_of(self, links: [Link], positions: [Attempts]) -> Bool {
   links.has(@link)
     and @link.kind == :ordering
     and is_last(@start, @link.earlier, links, positions)
-    and positions.get(@link.later) == @end
+    and positions.get(@link.later)?.first == @end
 }
 
 // Each stretch has one of these flushes in it.
@@ -27,7 +28,7 @@ pub spec fn are_served(stretches: [Stretch], flushes: [Position]) -> Bool {
 
 // Returns a stretch for each ordering. Those with the same end are in the protocol's order, which
 // is how ties are settled.
-pub fn find(dependencies: Dependencies, positions: [Position]) -> List<Stretch> {
+pub fn find(dependencies: Dependencies, positions: [Attempts]) -> List<Stretch> {
   require positions.size == dependencies.event_count
   claim every stretch in result { stretch.is_of(dependencies.links, positions) }
   claim every link in dependencies.links {
@@ -36,12 +37,12 @@ pub fn find(dependencies: Dependencies, positions: [Position]) -> List<Stretch> 
     }
   }
 
-  // This treats each event as a round of its own.
+  // This treats each attempt as a round of its own.
   starts = Completion(dependencies.links, positions).rounds
   var stretches = List<Stretch>()
   for link in dependencies.links {
     if link.kind == :checksum { continue }
-    stretches.push(Stretch { link, start: starts[link.earlier], end: positions[link.later] })
+    stretches.push(Stretch { link, start: starts[link.earlier], end: positions[link.later].first })
   }
 
   stretches

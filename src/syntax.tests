@@ -85,6 +85,7 @@ test "whatever looks like a line of a schedule is read as one, or is refused" {
       continue
     }
 
-    expect written.schedule.rounds == [0, 0, 1]
+    expect written.schedule.rounds.map(round => (round.first, round.last))
+      == [(0, 0), (0, 0), (1, 1)]
   }
 }
