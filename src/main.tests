@@ -419,3 +419,201 @@ test "the protocol can be the file that revise takes from standard input" with s
     expect run_command("revise - schedule", input: journal) == run_revise(journal, faulty_journal)
   })
 }
+
+test "writes that are sent again before their flush are safe" with scenarios {
+  schedule = """
+    write data descriptor metadata
+    write data
+    flush
+    write commit
+    write commit
+    flush
+    announce fsync-done
+    write checkpoint
+    """
+  stdout = "Safe: no crash can break a requirement. It has 2 flushes, the fewest possible.\n"
+  with_tool(() => {
+    expect run_check(journal, schedule) == CommandResult { stdout }
+  })
+}
+
+test "a flush doesn't vouch for a write that's sent again after it" with scenarios {
+  schedule = """
+    write data descriptor metadata
+    flush
+    write data
+    write commit
+    flush
+    announce fsync-done
+    write checkpoint
+    """
+  stdout = """
+    Unsafe. The protocol says:
+      data must be durable before commit begins (line 5): a file must never show stale blocks
+
+    Suppose the power fails just after line 4 of the schedule:
+      flushed: descriptor metadata
+      on disk, though not flushed: commit
+      lost from the cache: data
+      not yet written: checkpoint
+
+    Then commit is on the disk, but data isn't.
+
+    """
+  with_tool(() => {
+    expect run_check(journal, schedule) == CommandResult { exit_code: 1, stdout }
+  })
+}
+
+test "a write isn't yet written until its last attempt has been sent" with scenarios {
+  schedule = """
+    write data descriptor metadata
+    flush
+    write commit
+    flush
+    write data
+    flush
+    announce fsync-done
+    write checkpoint
+    """
+  stdout = """
+    Unsafe. The protocol says:
+      data must be durable before commit begins (line 5): a file must never show stale blocks
+
+    Suppose the power fails just after line 3 of the schedule:
+      flushed: descriptor metadata
+      on disk, though not flushed: commit
+      not yet written: data checkpoint
+
+    Then commit is on the disk, but data isn't.
+
+    """
+  with_tool(() => {
+    expect run_check(journal, schedule) == CommandResult { exit_code: 1, stdout }
+  })
+}
+
+test "an announcement waits for the last attempt of a covered write" with scenarios {
+  schedule = """
+    write frame1 frame2 commit
+    flush
+    write frame1
+    announce committed
+    flush
+    write page1 page2
+    flush
+    write log-reset
+    """
+  stdout = """
+    Unsafe. The protocol says:
+      commit must be durable before committed is announced (line 11)
+      commit holds a checksum of frame2, and doesn't count without it (line 6)
+      frame2 holds a checksum of frame1, and doesn't count without it (line 5)
+
+    Suppose the power fails just after line 4 of the schedule:
+      flushed: frame2 commit
+      lost from the cache: frame1
+      not yet written: page1 page2 log-reset
+      announced: committed
+
+    Then committed has been announced, but frame1 isn't on the disk.
+
+    """
+  with_tool(() => {
+    expect run_check(wal, schedule) == CommandResult { exit_code: 1, stdout }
+  })
+}
+
+test "a revision moves a flush to after the last attempt" with scenarios {
+  schedule = """
+    write data descriptor metadata
+    flush
+    write data commit
+    flush
+    announce fsync-done
+    write checkpoint
+    """
+  stdout = """
+    # As written, the schedule is unsafe.
+    # 2 flushes, the fewest for this order: 1 kept, 1 added, 1 removed.
+    write data descriptor metadata
+    # removed: flush (line 2)
+    write data
+    flush  # 1, added
+    write commit
+    flush  # 2, kept (line 4)
+    announce fsync-done
+    write checkpoint
+
+    # Why each flush remains. These don't overlap, so no two can share a flush:
+    #   flush 1: descriptor must be durable before commit begins (line 4): replay must never see half a transaction
+    #   flush 2: commit must be durable before fsync-done is announced (line 7): the caller relies on it
+
+    """
+  with_tool(() => {
+    expect run_revise(journal, schedule) == CommandResult { stdout }
+  })
+}
+
+test "a revision prints every attempt where it stood" with scenarios {
+  schedule = """
+    write a a
+    flush
+    write c a c
+    flush
+    write c b
+    """
+  stdout = """
+    # As written, the schedule is safe.
+    # 1 flush, the fewest for this order: 1 kept, 0 added, 1 removed.
+    write a a
+    # removed: flush (line 2)
+    write c a c
+    flush  # 1, kept (line 4)
+    write c b
+
+    # Why each flush remains. These don't overlap, so no two can share a flush:
+    #   flush 1: a must be durable before b begins (line 2)
+
+    """
+  with_tool(() => {
+    expect run_revise("write a b c\nneed a before b\n", schedule) == CommandResult { stdout }
+  })
+}
+
+test "a hopeless order gives the line of the awaited write's last attempt" with scenarios {
+  schedule = """
+    write data descriptor metadata
+    flush
+    write commit
+    flush
+    write data
+    flush
+    announce fsync-done
+    write checkpoint
+    """
+  stdout = """
+    No flush can make this order safe. The protocol says:
+      data must be durable before commit begins (line 5): a file must never show stale blocks
+    But the schedule has commit (line 3) ahead of data (line 5).
+
+    """
+  with_tool(() => {
+    expect run_revise(journal, schedule) == CommandResult { exit_code: 1, stdout }
+  })
+}
+
+test "a repeated announcement is refused" with scenarios {
+  schedule = """
+    write data descriptor metadata
+    flush
+    write commit
+    flush
+    announce fsync-done
+    announce fsync-done
+    write checkpoint
+    """
+  with_tool(() => {
+    expect run_check(journal, schedule) == refusal("-:6: `fsync-done` is already on line 5")
+  })
+}

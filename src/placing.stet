@@ -34,8 +34,8 @@ spec fn are_apart(reasons: [Stretch]) -> Bool {
 
 // `own` has the positions of the schedule's flushes. Of the placings that are equally good, this
 // returns the one whose first flush is latest, then its second, and so on.
-pub fn best(take stretches: List<Stretch>, own: [Position], event_count: Size) -> Placing {
-  proved require every stretch in stretches { stretch.start < stretch.end < event_count }
+pub fn best(take stretches: List<Stretch>, own: [Position], attempt_count: Size) -> Placing {
+  proved require every stretch in stretches { stretch.start < stretch.end < attempt_count }
   claim terminates
   claim result.flushes.size <= u32.max_value()
   claim are_rising(result.flushes) and are_served(old stretches, result.flushes)
@@ -46,7 +46,7 @@ pub fn best(take stretches: List<Stretch>, own: [Position], event_count: Size) -
   claim result.is_explained() and every reason in result.reasons { (old stretches).has(reason) }
 
   urgent = most_urgent(stretches)
-  flushes = best_flushes(urgent, own, event_count)
+  flushes = best_flushes(urgent, own, attempt_count)
   reasons = find_reasons(urgent)
 
   // The reasons' ends would serve too, so there are no more flushes than reasons.
@@ -57,9 +57,10 @@ pub fn best(take stretches: List<Stretch>, own: [Position], event_count: Size) -
 }
 
 // The stretch at each position starts there or later, and has room for a flush.
-spec fn lie_ahead(urgent: [Stretch], event_count: Int) -> Bool {
-  urgent.size <= event_count
-    and every position, stretch in urgent { position <= stretch.start < stretch.end < event_count }
+spec fn lie_ahead(urgent: [Stretch], attempt_count: Int) -> Bool {
+  urgent.size <= attempt_count and every position, stretch in urgent {
+    position <= stretch.start < stretch.end < attempt_count
+  }
 }
 
 // Until this stretch starts, the next flush is always due by its end.
@@ -90,8 +91,8 @@ fn most_urgent(take stretches: List<Stretch>) -> List<Stretch> {
   urgent
 }
 
-fn best_flushes(urgent: [Stretch], own: [Position], event_count: Size) -> List<Position> {
-  proved require lie_ahead(urgent, event_count)
+fn best_flushes(urgent: [Stretch], own: [Position], attempt_count: Size) -> List<Position> {
+  proved require lie_ahead(urgent, attempt_count)
   claim terminates
   claim are_rising(result) and result.size <= u32.max_value()
   claim every stretch: Stretch {
@@ -104,7 +105,7 @@ fn best_flushes(urgent: [Stretch], own: [Position], event_count: Size) -> List<P
     if are_served(urgent, other) { is_as_good(result, other, own) }
   }
 
-  latest = latest_own(own, event_count)
+  latest = latest_own(own, attempt_count)
   routes = best_routes(urgent, latest)
   var flushes = List<Position>(), position: Position = 0
   while position < urgent.size {
@@ -137,10 +138,10 @@ spec fn are_latest(latest: [Position], own: [Position]) -> Bool {
 }
 
 // For each position, finds the last of the schedule's flushes that's no later, or else 0.
-fn latest_own(own: [Position], event_count: Size) -> List<Position> {
-  claim result.size == event_count + 1 and are_latest(result, own)
+fn latest_own(own: [Position], attempt_count: Size) -> List<Position> {
+  claim result.size == attempt_count + 1 and are_latest(result, own)
 
-  var latest = List.filled(event_count + 1, u32(0))
+  var latest = List.filled(attempt_count + 1, u32(0))
   for position in own { latest[position] = position }
   for position in 1..latest.size {
     latest[position] = max(latest[position], latest[position - 1])

@@ -62,8 +62,8 @@ pub fn Schedule.format(self, protocol: Protocol) -> Text {
   out
 }
 
-// How many events come before an event or a flush, in a schedule's text. So a flush at some
-// position is just ahead of the event at that position.
+// How many attempts and announcements come before some point in a schedule's text. So a flush at
+// some position is just ahead of the event at that position.
 pub type Position = u32
 
 pub data Flush { position: Position, line: u32 }
@@ -77,14 +77,14 @@ pub data HandWritten {
   flushes: List<Flush>,
 }
 
-// Each of this many events has a position, and is what stands there.
+// Each of this many events has its first and last positions, and is what stands there.
 pub spec fn HandWritten.orders(self, event_count: Int) -> Bool {
   @positions.size == event_count and every event, position in @positions {
     @order.get(position.first) == u32(event) and @order.get(position.last) == u32(event)
   }
 }
 
-// Reads a schedule, which has to have each of the protocol's events just once.
+// Reads a schedule, which has to have all of the protocol's events, and can only repeat writes.
 pub fn HandWritten.parse(text: Str, protocol: Protocol) -> HandWritten {
   claim if succeeds { result.schedule.places(protocol.events.size) }
   claim if succeeds { result.orders(protocol.events.size) }
@@ -190,13 +190,16 @@ fn Draft.place(edit self, kind: EventKind, statement: Statement, protocol: Proto
   if statement.words.is_empty() { fail statement.mistake("expected `{kind.keyword} NAME...`") }
   for name in statement.words {
     event = protocol.find(name, kind, statement)
-    if @places[event] is some(place) {
-      fail statement.mistake("`{name}` is already on line {@lines[place.position.first]}")
-    }
-
-    @places[event] = Place {
-      round: Attempts.once(u32(@flushes.size)),
-      position: Attempts.once(u32(@order.size)),
+    round = u32(@flushes.size)
+    position = u32(@order.size)
+    @places[event] = match @places[event] {
+      none => Place { round: Attempts.once(round), position: Attempts.once(position) }
+      some(place) if kind == :write => Place {
+        round: Attempts { ..place.round, last: round },
+        position: Attempts { ..place.position, last: position },
+      }
+      some(place) =>
+        fail statement.mistake("`{name}` is already on line {@lines[place.position.first]}")
     }
 
     @order.push(event)
