@@ -102,14 +102,33 @@ fn statement(world: Model, step: Text) -> Text {
 
 test "a schedule gets a crash that can happen and lose, or else its count of flushes" (seed: u64) {
   var rng = random.new(seed)
-  for _ in 0..5 { expect_right_checks(Model.random(edit rng), edit rng) }
+  for _ in 0..5 { expect_right_checks(Model.random(edit rng), 0, edit rng) }
 }
 
-fn expect_right_checks(world: Model, edit rng: Rng) {
+test "check is right about writes that are sent again" (seed: u64) {
+  var rng = random.new(seed)
+  for repeats in 1..=5 {
+    expect_right_checks(Model.random(edit rng), repeats, edit rng)
+  }
+}
+
+// Adds this many attempts. Most are near another of the same write, which often keeps it safe.
+fn resent(world: Model, take steps: List<Text>, repeats: Int, edit rng: Rng) -> List<Text> {
+  for _ in 0..repeats {
+    write = rng.choice(world.writes) else break
+    at = steps.find(write) else panic("the steps have every write")
+    reach = if rng.chance(0.7) { 2 } else { steps.size }
+    steps.insert(rng.between(max(at - reach, 0), min(at + 1 + reach, steps.size)), write)
+  }
+
+  steps
+}
+
+fn expect_right_checks(world: Model, repeats: Int, edit rng: Rng) {
   protocol = Protocol.parse(world.description())
   fewest = if world.is_circular() { none } else { world.fewest_flushes() }
   for _ in 0..10 {
-    steps = random_steps(world, protocol, edit rng)
+    steps = resent(world, random_steps(world, protocol, edit rng), repeats, edit rng)
     text = steps.map(step => statement(world, step)).join("\n")
     answer = check(protocol, HandWritten.parse(text, protocol))
     match fewest {
@@ -131,17 +150,20 @@ fn expect_losing_crash(world: Model, steps: [Text], answer: Answer) {
   expect answer.is_faulty
   line = listed(answer, "Suppose the power fails just after line")[0].to_int() else panic("no line")
   done = steps[..line]
+  to_come = steps[line..]
   whole = listed(answer, "flushed:")
     + listed(answer, "on disk, though not flushed:")
     + listed(answer, "announced:")
   aftermath = Aftermath { whole: whole.sorted() }
-  expect world.aftermaths(done).has(aftermath)
+  expect world.aftermaths(done, to_come).has(aftermath)
 
   flushed = done[..done.find_last_where(step => step == "flush") else 0]
-  expect listed(answer, "flushed:") == world.writes.filter(write => flushed.has(write))
-  expect listed(answer, "not yet written:") == world.writes.filter(write => not done.has(write))
+  not_flushed = steps[flushed.size..]
+  expect listed(answer, "flushed:") == world.writes.filter(write => not not_flushed.has(write))
+  expect listed(answer, "not yet written:")
+    == world.writes.filter(write => to_come.has(write) and not whole.has(write))
   expect listed(answer, "lost from the cache:")
-    == world.writes.filter(write => done.has(write) and not whole.has(write))
+    == world.writes.filter(write => not to_come.has(write) and not whole.has(write))
 
   reasons = cited(world, answer)
   expect world.is_broken(reasons[0], aftermath) and is_connected(reasons.reversed())
@@ -157,9 +179,10 @@ fn expect_losing_crash(world: Model, steps: [Text], answer: Answer) {
   )
 
   // It's the first crash that can lose, and the simplest.
-  expect world.is_safe(flushed) and (line == steps.size or steps[line] == "flush")
-  expect world.at_risk(done).all(rule => rule.line >= reasons[0].line)
-  expect listed(answer, "lost from the cache:").all(write => write == missing)
+  expect every at in 0..=flushed.size { world.at_risk(steps[..at], steps[at..]).is_empty() }
+  expect line == steps.size or steps[line] == "flush"
+  expect world.at_risk(done, to_come).all(rule => rule.line >= reasons[0].line)
+  expect world.writes.all(write => whole.has(write) or not done.has(write) or write == missing)
 }
 
 // Mostly, each event comes after all that it waits for, since few shuffled orders can be made safe.
@@ -201,6 +224,13 @@ test "a revision is the best for its order, unless no flush can help" (seed: u64
   }
 }
 
+test "revise is right about writes that are sent again" (seed: u64) {
+  var rng = random.new(seed)
+  world = Model.random(edit rng)
+  order = resent(world, random_order(world, edit rng), rng.between(1, 3), edit rng)
+  expect_right_revision(world, order, random_lines(world, order, edit rng))
+}
+
 fn expect_right_revision(world: Model, order: [Text], lines: [Text]) {
   protocol = Protocol.parse(world.description())
   answer = revise(protocol, HandWritten.parse(lines.join("\n"), protocol))
@@ -218,6 +248,7 @@ fn expect_right_revision(world: Model, order: [Text], lines: [Text]) {
     return
   }
 
+  expect printed_steps(answer).filter(step => step != "flush") == order
   text = heading(world, steps, best) + revised_lines(lines, best) + reasons_text(world, order)
   expect answer == Answer { text }
 
@@ -303,13 +334,17 @@ fn hopeless_text(world: Model, order: [Text], lines: [Text]) -> Text {
 
   "No flush can make this order safe. The protocol says:\n  {sentence(world, blamed.rule)}\n"
     + covered_line(order, blamed, "  ")
-    + "But the schedule has {located(order[blamed.end], lines)} "
-    + "ahead of {located(order[blamed.start], lines)}.\n"
+    + "But the schedule has {located(blamed.end, lines)} "
+    + "ahead of {located(blamed.start, lines)}.\n"
 }
 
-fn located(name: Str, lines: [Text]) -> Text {
-  at = lines.find_where(line => line.words().has(name)) else panic("no line has {name}")
-  "{name} (line {at + 1})"
+fn located(position: Int, lines: [Text]) -> Text {
+  var names = List<Text>()
+  for at, line in lines {
+    for name in line.words().list()[1..] { names.push("{name} (line {at + 1})") }
+  }
+
+  names[position]
 }
 
 // The model's protocols are too small to show a list or a number that's cut short.

@@ -113,12 +113,14 @@ pub fn Model.is_broken(self, rule: Rule, aftermath: Aftermath) -> Bool {
   not @covers(rule.later, rule.earlier) or @accepts(rule.later, aftermath)
 }
 
-// All that a power cut can leave after these steps, each of which is a name or "flush".
-pub fn Model.aftermaths(self, steps: [Text]) -> List<Aftermath> {
+// All that a power cut can leave after these steps, each of which is a name or "flush". An attempt
+// timed out if its name comes again, here or in the steps that are still `to_come`.
+pub fn Model.aftermaths(self, steps: [Text], to_come: [Text] = []) -> List<Aftermath> {
   var all: List<Aftermath> = [Aftermath { whole: [] }]
   for at, step in steps {
-    if step == "flush" { continue }
-    is_certain = @announcements.has(step) or steps[at..].has("flush")
+    // The attempts have the same bytes, so an earlier one can't leave anything that this can't.
+    if step == "flush" or steps[at + 1..].has(step) { continue }
+    is_certain = @announcements.has(step) or (steps[at..].has("flush") and not to_come.has(step))
     var next = List<Aftermath>()
     for aftermath in all {
       if not is_certain {
@@ -136,13 +138,13 @@ pub fn Model.aftermaths(self, steps: [Text]) -> List<Aftermath> {
 }
 
 // The rules that a power cut can break just after these steps.
-pub fn Model.at_risk(self, steps: [Text]) -> List<Rule> {
-  possible = @aftermaths(steps)
+pub fn Model.at_risk(self, steps: [Text], to_come: [Text] = []) -> List<Rule> {
+  possible = @aftermaths(steps, to_come)
   @rules.filter(rule => possible.any(aftermath => @is_broken(rule, aftermath)))
 }
 
 pub fn Model.is_safe(self, steps: [Text]) -> Bool {
-  every done in 0..=steps.size { @at_risk(steps[..done]).is_empty() }
+  every done in 0..=steps.size { @at_risk(steps[..done], steps[done..]).is_empty() }
 }
 
 // Tries every safe schedule with no flush, then with one, and so on. There mustn't be a cycle.
@@ -175,7 +177,7 @@ pub fn Model.safe_placings(self, order: [Text]) -> List<List<Int>> {
   for position, name in order {
     flushed = safe.map(((placing, steps)) => (placing + [position], steps + ["flush"]))
     longer = (safe + flushed).map(((placing, steps)) => (placing, steps + [name]))
-    safe = longer.filter(((_, steps)) => @at_risk(steps).is_empty())
+    safe = longer.filter(((_, steps)) => @at_risk(steps, order[position + 1..]).is_empty())
   }
 
   safe.map(((placing, _)) => placing)
