@@ -79,6 +79,28 @@ expect 0 '# As written, the schedule is unsafe.' revise twins line
 expect_count 1 '^# 999,998 flushes, the fewest for this order: 0 kept, 999,998 added, 0 removed.$'
 expect_count 1 '^# In another order, 499,999 would do.$'
 
+# A million attempts of one write, with a flush after each but the last.
+printf 'write a b\nneed a before b\n' > pair
+awk -v n=$size 'BEGIN { for (i = 1; i < n; i++) print "write a\nflush"; print "write a b" }' > retried
+expect 1 'Unsafe. The protocol says:' check pair retried
+expect_count 1 'just after line 1999999 of'
+expect_count 1 '^  lost from the cache: a$'
+expect 0 '# As written, the schedule is unsafe.' revise pair retried
+expect_count 1 '^# 1 flush, the fewest for this order: 0 kept, 1 added, 999,999 removed.$'
+expect_count $size '^write a$'
+
+# The long chain on a single line, with each write sent twice.
+awk -v n=$size 'BEGIN {
+  printf "write"
+  for (i = 1; i <= n; i++) printf " w%d w%d", i, i
+  print "\nannounce ok"
+}' > doubled
+expect 0 '# As written, the schedule is unsafe.' revise chain doubled
+expect_count $size '^write \(w[0-9]*\) \1$'
+mv out revised
+expect 0 'Safe: no crash can break a requirement. It has 1,000,000 flushes, the fewest possible.' \
+  check chain revised
+
 # Two chained logs that cover the same blocks. These checksums don't form trees, so they need sweeps.
 awk -v n=$((size / 30)) 'BEGIN {
   print "write d0 a0 b0\nchecksum a0 covers d0\nchecksum b0 covers d0"
