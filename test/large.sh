@@ -96,7 +96,8 @@ awk -v n=$size 'BEGIN {
   print "\nannounce ok"
 }' > doubled
 expect 0 '# As written, the schedule is unsafe.' revise chain doubled
-expect_count $size '^write \(w[0-9]*\) \1$'
+[ "$(awk '$1 == "write" && NF == 3 && $2 == $3' out | wc -l)" -eq $size ] ||
+  { echo "a revision didn't keep each write's two attempts together"; exit 1; }
 mv out revised
 expect 0 'Safe: no crash can break a requirement. It has 1,000,000 flushes, the fewest possible.' \
   check chain revised
