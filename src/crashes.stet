@@ -90,6 +90,11 @@ fn run(schedule: Schedule, kinds: [EventKind], last_round: Round) -> SimulatedDi
 
   // No flush affects an attempt that timed out, so it doesn't matter just when it was sent.
   for event, round in schedule.rounds {
+    invariant disk.states.size == kinds.size and every other, state in disk.states {
+      due = state_in(last_round, kinds[other], schedule.rounds[other])
+      state == if due == :timed_out and other >= event { State.unwritten } else { due }
+    }
+
     if kinds[event] == :write and round.first <= last_round < round.last {
       disk.time_out(u32(event))
     }

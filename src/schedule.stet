@@ -77,11 +77,20 @@ pub data HandWritten {
   flushes: List<Flush>,
 }
 
-// Each of this many events has its first and last positions, and is what stands there.
+// These are the first and last positions that the event has in `order`.
+spec fn Attempts.are_of(self, event: Int, order: [EventId]) -> Bool {
+  @last < order.size
+    and order[@first] == event
+    and order[@last] == event
+    and every position, found in order {
+      if found == event { @first <= position <= @last }
+    }
+}
+
+// Each of this many events has its first and last positions.
 pub spec fn HandWritten.orders(self, event_count: Int) -> Bool {
-  @positions.size == event_count and every event, position in @positions {
-    @order.get(position.first) == u32(event) and @order.get(position.last) == u32(event)
-  }
+  @positions.size == event_count
+    and every event, position in @positions { position.are_of(event, @order) }
 }
 
 // Reads a schedule, which has to have all of the protocol's events, and can only repeat writes.
@@ -169,8 +178,9 @@ type Draft {
   }
   claim every event, found in @places {
     if found is some(place) {
-      @order.get(place.position.first) == u32(event)
-        and @order.get(place.position.last) == u32(event)
+      place.position.are_of(event, @order)
+    } else {
+      every other in @order { other != event }
     }
   }
 
