@@ -9,6 +9,7 @@ import ./planner
 import ./promises { announcements_wait, explains, is_fewest, is_sound }
 import ./protocol { Link, Protocol }
 import ./report
+import ./retries { attempts_wait, flushed_in_time }
 import ./revisions { are_best, is_hopeless, is_required }
 import ./rules { is_cycle }
 import ./schedule { HandWritten, Schedule }
@@ -56,7 +57,9 @@ pub fn plan(protocol: Protocol) -> Answer {
 pub fn check(protocol: Protocol, written: HandWritten) -> Answer {
   spec links = protocol.links
   spec rounds = written.schedule.rounds
-  proved require written.schedule.places(protocol.events.size)
+  spec own = written.flushes.map(flush => flush.position)
+  proved require written.schedule.places(protocol.events.size), written.orders(protocol.events.size)
+  proved require written.counts_flushes()
   claim terminates
   claim result.is_faulty == (is_circular(links) or not never_loses(rounds, links))
   claim if is_circular(links) {
@@ -72,6 +75,8 @@ pub fn check(protocol: Protocol, written: HandWritten) -> Answer {
     shown == written and promises.is_real_loss(crash, rounds, protocol)
   }
 
+  claim before report.crash(_, _, crash) { flushed_in_time(crash, written.order, own) }
+  claim before report.safe(_, _) { attempts_wait(written.order, own, links) }
   claim before report.safe(_, _) {
     has_every_flush(rounds, links) and announcements_wait(rounds, protocol)
   }
@@ -85,10 +90,12 @@ pub fn check(protocol: Protocol, written: HandWritten) -> Answer {
   }
 
   if find_crash(protocol, dependencies, written.schedule) is some(crash) {
+    proof retries.rounds_have_flushes(written, protocol.events.size)
     return Answer { text: report.crash(protocol, written, crash), is_faulty: true }
   }
 
   proof promises.flushes_hold_announcements(rounds, protocol)
+  proof retries.own_flushes_hold_attempts(written, protocol.events.size, links)
   Answer { text: report.safe(written.schedule.flush_count, fewest_flushes(protocol, dependencies)) }
 }
 
@@ -117,6 +124,10 @@ pub fn revise(protocol: Protocol, written: HandWritten) -> Answer {
   }
 
   claim before report.revision(_, _, found, _, _) {
+    attempts_wait(written.order, found.flushes, links)
+  }
+
+  claim before report.revision(_, _, found, _, _) {
     found.is_explained() and every reason in found.reasons { is_required(reason, positions, links) }
   }
 
@@ -138,6 +149,9 @@ pub fn revise(protocol: Protocol, written: HandWritten) -> Answer {
   spec required = needs
   found = placing.best(needs, written.flushes.map(flush => flush.position), written.order.size)
   proof revisions.stretches_give_safety(required, found.flushes, positions, links)
+  proof retries.stretches_hold_attempts(
+    written, protocol.events.size, required, found.flushes, links,
+  )
 
   was_safe = find_crash(protocol, dependencies, written.schedule) is none
   fewest = fewest_flushes(protocol, dependencies)

@@ -87,16 +87,33 @@ spec fn Attempts.are_of(self, event: Int, order: [EventId]) -> Bool {
     }
 }
 
-// Each of this many events has its first and last positions.
+// Each of this many events has its first and last positions, and nothing else has any.
 pub spec fn HandWritten.orders(self, event_count: Int) -> Bool {
   @positions.size == event_count
+    and (every event in @order { event < event_count })
     and every event, position in @positions { position.are_of(event, @order) }
+}
+
+// These rounds say how many of the flushes come before each of the two positions.
+spec fn Attempts.are_rounds_of(self, position: Attempts, flushes: [Flush]) -> Bool {
+  @last <= flushes.size and every at, flush in flushes {
+    (at < @first) == (flush.position <= position.first)
+      and (at < @last) == (flush.position <= position.last)
+  }
+}
+
+// Each event's rounds agree with its positions.
+pub spec fn HandWritten.counts_flushes(self) -> Bool {
+  @schedule.rounds.size == @positions.size
+    and every event, round in @schedule.rounds { round.are_rounds_of(@positions[event], @flushes) }
 }
 
 // Reads a schedule, which has to have all of the protocol's events, and can only repeat writes.
 pub fn HandWritten.parse(text: Str, protocol: Protocol) -> HandWritten {
   claim if succeeds { result.schedule.places(protocol.events.size) }
-  claim if succeeds { result.orders(protocol.events.size) }
+  claim if succeeds {
+    result.orders(protocol.events.size) and result.counts_flushes()
+  }
 
   var draft = Draft { places: List.filled(protocol.events.size, none) }
   syntax.each_statement(text, statement => draft.add(statement, protocol))
@@ -173,8 +190,10 @@ type Draft {
   lines: List<u32> = [],
   flushes: List<Flush> = [],
 }
+  claim every event in @order { event < @places.size }
+  claim every flush in @flushes { flush.position <= @order.size }
   claim every found in @places {
-    if found is some(place) { place.round.last <= @flushes.size }
+    if found is some(place) { place.round.are_rounds_of(place.position, @flushes) }
   }
   claim every event, found in @places {
     if found is some(place) {
