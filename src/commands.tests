@@ -422,3 +422,28 @@ test "no answer is much longer than its protocol, whichever word is long" (seed:
     expect revise(protocol, written).text.size <= 3 * text.size + 2 * wording
   }
 }
+
+test "a first attempt that comes too soon can lose, however safe the last one is" {
+  protocol = Protocol.parse("write a b c\nneed a before b")
+  text = "write c\nflush\nwrite a b\nwrite c\nflush\nwrite b c"
+  expect check(protocol, HandWritten.parse(text, protocol)).text == """
+    Unsafe. The protocol says:
+      a must be durable before b begins (line 2)
+
+    Suppose the power fails just after line 4 of the schedule:
+      on disk, though not flushed: b c
+      lost from the cache: a
+
+    Then b is on the disk, but a isn't.
+
+    """
+
+  backward = HandWritten.parse("write a c\nwrite b\nwrite a\nflush\nwrite b", protocol)
+  expect revise(protocol, backward).text.ends_with("has b (line 2) ahead of a (line 3).\n")
+}
+
+test "a revision can put a flush between two attempts" {
+  protocol = Protocol.parse("write a b c\nneed a before b")
+  answer = revise(protocol, HandWritten.parse("write a c b c b", protocol))
+  expect answer.text.contains("\nwrite a c\nflush  # 1, added\nwrite b c b\n")
+}
