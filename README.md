@@ -81,15 +81,44 @@ The simulated disk caches each write, and may store cached writes at any time an
 
 The output is a schedule too. A flush that isn't needed leaves a comment, such as `# removed: flush (line 2)`, and if reordering would save more, the heading says `# In another order, 1 would do.`
 
-Each reason is a requirement's *stretch* of the schedule. It starts at the awaited write or any that it covers, whichever comes last, and ends at what waits. If a stretch would start after its end, no flush can help, and `revise` reports that requirement in place of a schedule.
+Each reason is a requirement's *stretch* of the schedule. It starts at the last attempt of the awaited write or of any that it covers, whichever comes last, and ends at the first attempt of what waits. If a stretch would start after its end, no flush can help, and `revise` reports that requirement in place of a schedule.
+
+## Send a write again
+A schedule can have a write any number of times, on one line or several. Each time is an *attempt*. Every attempt but the last timed out, so it may or may not have reached the disk, and no flush vouches for it. This is examples/journal-resent.schedule:
+
+    write data descriptor metadata
+    flush
+    write data  # The first attempt timed out.
+    write commit
+    flush
+    announce fsync-done
+    write checkpoint
+
+A write is only sure to be durable once a flush follows its last attempt, so the flush on line 2 does nothing for `data`:
+
+    $ tmp/flushes check examples/journal.protocol examples/journal-resent.schedule
+    Unsafe. The protocol says:
+      data must be durable before commit begins (line 5): a file must never show stale blocks
+
+    Suppose the power fails just after line 4 of the schedule:
+      flushed: descriptor metadata
+      on disk, though not flushed: commit
+      lost from the cache: data
+      not yet written: checkpoint
+
+    Then commit is on the disk, but data isn't.
+
+A write *begins* with its first attempt, so all that it waits for has to be flushed before that one. In a crash, a write that isn't on the disk is "not yet written" until its last attempt has been sent. `revise` prints every attempt where it stood, and may put a flush between two of them. An announcement can't be repeated.
+
+**A block that's written twice with different contents still needs two names.** The same name means the same bytes.
 
 ## Input and exit codes
 Either file can be `-`, for standard input. The exit code is 0 for a plan, a safe schedule or a revision, 1 for a cycle, a losing crash or an order that no flush can help, 2 for input that can't be used, and 3 if output was lost. If the reader closes the pipe, as `head` does, it's 141.
 
 ## What's proved
-The proofs start from the protocol and the schedule as they were parsed, with nothing dropped. They end at the facts that each command hands to its report, and say which report it returns. The claims are in src/commands.stet, and their terms are in src/promises.stet, src/revisions.stet, src/outages.stet and src/covering.stet.
+The proofs start from the protocol and the schedule as they were parsed, with nothing dropped. They end at the facts that each command hands to its report, and say which report it returns. The claims are in src/commands.stet, and their terms are in src/promises.stet, src/revisions.stet, src/retries.stet, src/outages.stet and src/covering.stet.
 
-A *crash* here is a power cut at any point. It keeps every flushed write, has none that wasn't yet issued, and may keep, lose or tear each cached one. It *loses* if a write has reached the disk, even torn, or success has been announced, while a write that it waits for isn't intact, or anything that this write covers isn't. If an ordering's later write covers its earlier one, the later write only counts for that ordering if recovery accepts it. That recovery ignores a write whose checksum fails is an assumption about your system, and so is that ignoring it does no harm.
+A *crash* here is a power cut at any point. It keeps every flushed write, has none that wasn't yet issued, and may keep, lose or tear each one that's cached or has only timed out so far. It *loses* if a write has reached the disk, even torn, or success has been announced, while a write that it waits for isn't intact, or anything that this write covers isn't. If an ordering's later write covers its earlier one, the later write only counts for that ordering if recovery accepts it. That recovery ignores a write whose checksum fails is an assumption about your system, and so is that ignoring it does no harm. So is that an attempt that timed out can't still reach the disk after its write is flushed.
 
 - An ordering is dropped just when its later write's checksum covers the earlier one, directly or through other checksums. The plan lists exactly those.
 - In a plan, every other ordering has a flush between its two ends. So has each write that the earlier end's checksum covers. No checksum excuses an announcement from waiting.
@@ -97,7 +126,8 @@ A *crash* here is a power cut at any point. It keeps every flushed write, has no
 - The chain of reasons is made of the protocol's own requirements, each leading to the next, with one ordering for each flush and none that was dropped.
 - Circular requirements get the report of a cycle from every command, and never a schedule or a verdict. Checksums count as requirements here, so a ring of nothing but checksums is a cycle too, even if some schedule would never lose.
 - Otherwise, `check` calls a schedule safe just when no crash loses. Its two numbers are the schedule's own flushes, and the fewest that a safe schedule can have.
-- A crash example is a possible crash, and it breaks the ordering that it cites.
+- A crash example is a possible crash, and it breaks the ordering that it cites. It only calls a write flushed if a flush has followed all of its attempts, and only calls one lost once its last attempt has been sent.
+- In a schedule that `check` calls safe, and with a revision's flushes, nothing is attempted or announced until a flush has followed every attempt of each write that it waits for, and of all that this write covers. That leaves out only the orderings that were dropped.
 - `revise` says that no flush can help just when every placing of flushes in that order has a crash that loses. It then cites one of the protocol's requirements, whose stretch has no room for a flush.
 - Otherwise no crash makes the order lose with the flushes that it places. Every placing with fewer has a crash that loses, and no safe one with as few keeps more of the schedule's own.
 - A revision has one reason for each flush. Each is one of the protocol's own requirements and wasn't dropped, and its flush is the only one in its stretch. The stretches don't overlap.
@@ -108,15 +138,15 @@ A *crash* here is a power cut at any point. It keeps every flushed write, has no
 **Checked on every call:** each step of a reported cycle is one of the protocol's requirements, and the last leads back to the first. If the graph library ever found a false cycle, the program would panic and not print it.
 
 **Only tested:**
-- That the parsers read the text as it's meant. All that's proved is that links name declared events, that only writes are waited for or hold checksums, and that a schedule has a round and a position of its own for each event.
+- That the parsers read the text as it's meant. All that's proved is that links name declared events, that only writes are waited for or hold checksums, and that each event's first and last attempts, and their rounds, agree with the order and the flushes that were read.
 - The wording of the reports, including the printed schedule and the line at which the power fails, and the files and exit codes.
-- That a printed revision has the schedule's statements in their order, with the flushes where they were placed, and counts and marks them rightly. So it's also only tested that revising a revision changes no flush.
+- That a printed revision has the schedule's statements in their order, and every attempt, with the flushes where they were placed, and counts and marks them rightly. So it's also only tested that revising a revision changes no flush.
 - Which crash is shown, where a cycle begins, which of several equally good placings a revision has, and which requirements it cites.
 - That the program doesn't panic.
 
-On random protocols of up to six writes and three announcements, the printed answers are read back and judged by a model that tries every crash, torn writes included, every shorter schedule, and every placing of flushes in a schedule's order.
+On random protocols of up to six writes and three announcements, with and without writes that are sent again, the printed answers are read back and judged by a model that tries every crash, torn writes included, every shorter schedule, and every placing of flushes in a schedule's order.
 
 ## Speed
-A chain of a million writes takes about 0.6 s and 200 MB to plan, about as long and 230 MB to check, and about a second and 280 MB to revise. The work is linear unless several checksums cover the same writes. Then it can be quadratic: two chained logs over the same blocks, with a million writes in all, take about 10 s, and a million writes that each cover two others at random take two minutes.
+A chain of a million writes takes about 0.6 s and 210 MB to plan, 0.8 s and 245 MB to check, and about a second and 280 MB to revise. A million attempts of one write take 0.2 s. The work is linear unless several checksums cover the same writes. Then it can be quadratic: two chained logs over the same blocks, with a million writes in all, take about 10 s, and a million writes that each cover two others at random take two minutes.
 
 Each file can be up to 2 GiB, but memory may run out sooner. An ordering takes about 65 bytes, so a protocol of one-letter names can need over 30 times its size.

@@ -3,6 +3,7 @@ import server/scenarios { CommandResult, run_command, write_file }
 
 const journal: [u8] = embed "../examples/journal.protocol"
 const faulty_journal: [u8] = embed "../examples/journal-faulty.schedule"
+const resent_journal: [u8] = embed "../examples/journal-resent.schedule"
 const wal: [u8] = embed "../examples/wal.protocol"
 
 fn with_tool(scene: fn()) { scenarios.run(main, autostart: false, scene) }
@@ -438,15 +439,6 @@ test "writes that are sent again before their flush are safe" with scenarios {
 }
 
 test "a flush doesn't vouch for a write that's sent again after it" with scenarios {
-  schedule = """
-    write data descriptor metadata
-    flush
-    write data
-    write commit
-    flush
-    announce fsync-done
-    write checkpoint
-    """
   stdout = """
     Unsafe. The protocol says:
       data must be durable before commit begins (line 5): a file must never show stale blocks
@@ -461,7 +453,7 @@ test "a flush doesn't vouch for a write that's sent again after it" with scenari
 
     """
   with_tool(() => {
-    expect run_check(journal, schedule) == CommandResult { exit_code: 1, stdout }
+    expect run_check(journal, resent_journal) == CommandResult { exit_code: 1, stdout }
   })
 }
 
