@@ -116,31 +116,44 @@ A write *begins* with its first attempt, so all that it waits for has to be flus
 Either file can be `-`, for standard input. The exit code is 0 for a plan, a safe schedule or a revision, 1 for a cycle, a losing crash or an order that no flush can help, 2 for input that can't be used, and 3 if output was lost. If the reader closes the pipe, as `head` does, it's 141.
 
 ## What's proved
-The proofs start from the protocol and the schedule as they were parsed, with nothing dropped. They end at the facts that each command hands to its report, and say which report it returns. The claims are in src/commands.stet, and their terms are in src/promises.stet, src/revisions.stet, src/retries.stet, src/outages.stet and src/covering.stet.
+The proofs cover how each answer is worked out. Reading your files and printing the answer are only tested. The claims are in src/commands.stet.
 
-A *crash* here is a power cut at any point. It keeps every flushed write, has none that wasn't yet issued, and may keep, lose or tear each one that's cached or has only timed out so far. It *loses* if a write has reached the disk, even torn, or success has been announced, while a write that it waits for isn't intact, or anything that this write covers isn't. If an ordering's later write covers its earlier one, the later write only counts for that ordering if recovery accepts it. That recovery ignores a write whose checksum fails is an assumption about your system, and so is that ignoring it does no harm. So is that an attempt that timed out can't still reach the disk after its write is flushed.
+A *crash* is a power cut at any point. A write survives it if a flush has followed its last attempt. Any other write that has been sent may be kept, lost or torn. A crash *loses* if a write has reached the disk, even torn, or success has been announced, while something that it waits for isn't intact. Waiting for a write includes waiting for all that its checksum covers.
 
-- An ordering is dropped just when its later write's checksum covers the earlier one, directly or through other checksums. The plan lists exactly those.
-- In a plan, every other ordering has a flush between its two ends. So has each write that the earlier end's checksum covers. No checksum excuses an announcement from waiting.
-- No crash makes a plan lose, on any ordering, dropped or not. Every schedule with fewer flushes has a crash that loses.
+The proofs assume three things about your system:
+- Recovery ignores a write unless it and all that its checksum covers are intact, and ignoring it does no harm. So a dropped ordering never counts as broken.
+- An attempt that timed out can't still reach the disk after its write is flushed.
+- No write undoes another that's still needed. `flushes` doesn't know which names share a block.
+
+**Every command:**
+- An ordering is dropped just when its later write's checksum covers the earlier one, directly or through other checksums.
+- A cycle is reported, in place of a schedule or a verdict, just when the requirements are circular. Checksums count as requirements here, so a ring of nothing but checksums is a cycle too.
+- Once the input has been read, the command comes to an end, with an answer or a panic.
+
+**`plan`:**
+- It lists exactly the orderings that were dropped. Every other ordering has a flush between its two ends, and so has every announcement's wait. That flush also follows all that the awaited write covers.
+- No crash makes a plan lose. Every schedule with fewer flushes has a crash that loses.
 - The chain of reasons is made of the protocol's own requirements, each leading to the next, with one ordering for each flush and none that was dropped.
-- Circular requirements get the report of a cycle from every command, and never a schedule or a verdict. Checksums count as requirements here, so a ring of nothing but checksums is a cycle too, even if some schedule would never lose.
-- Otherwise, `check` calls a schedule safe just when no crash loses. Its two numbers are the schedule's own flushes, and the fewest that a safe schedule can have.
-- A crash example is a possible crash, and it breaks the ordering that it cites. It only calls a write flushed if a flush has followed all of its attempts, and only calls one lost once its last attempt has been sent.
-- In a schedule that `check` calls safe, and with a revision's flushes, nothing is attempted or announced until a flush has followed every attempt of each write that it waits for, and of all that this write covers. That leaves out only the orderings that were dropped.
-- `revise` says that no flush can help just when every placing of flushes in that order has a crash that loses. It then cites one of the protocol's requirements, whose stretch has no room for a flush.
-- Otherwise no crash makes the order lose with the flushes that it places. Every placing with fewer has a crash that loses, and no safe one with as few keeps more of the schedule's own.
-- A revision has one reason for each flush. Each is one of the protocol's own requirements and wasn't dropped, and its flush is the only one in its stretch. The stretches don't overlap.
-- A revision calls the schedule safe as written just when no crash loses. Its number for another order is the fewest that any safe schedule can have.
-- The planner puts each event in the earliest round that the remaining requirements allow, if no checksum goes ahead of what it covers. This is claimed in src/planner.stet, and not of the command.
-- Once the input is parsed, every command comes to an end, with an answer or a panic.
+- No write or announcement could go ahead of an earlier flush, unless a checksum went ahead of what it covers. This is proved of src/planner.stet, and only tested of the command.
+
+**`check`:**
+- It calls a schedule safe just when no crash loses. The number of flushes that it says would do is the fewest that a safe schedule can have.
+- In a safe schedule, nothing is attempted or announced until a flush has followed every attempt of all that it waits for, apart from dropped orderings.
+- A crash example is a possible crash, and it breaks the requirement that it cites. It only calls a write flushed if a flush has followed all of its attempts, and only calls one lost once its last attempt has been sent.
+
+**`revise`:**
+- It says that no flush can help just when every placing of flushes in that order has a crash that loses. It then cites one of the protocol's requirements, whose stretch has no room for a flush.
+- Otherwise its flushes make the order safe, as `check` means it. No fewer would, and no safe placing with as few keeps more of the schedule's own.
+- It has one reason for each flush. Each is one of the protocol's own requirements and wasn't dropped, and its flush is the only one in its stretch. The stretches don't overlap.
+- It calls the schedule safe as written just when no crash loses. Its number for another order is the fewest that any safe schedule can have.
 
 **Checked on every call:** each step of a reported cycle is one of the protocol's requirements, and the last leads back to the first. If the graph library ever found a false cycle, the program would panic and not print it.
 
 **Only tested:**
-- That the parsers read the text as it's meant. All that's proved is that links name declared events, that only writes are waited for or hold checksums, and that each event's first and last attempts, and their rounds, agree with the order and the flushes that were read.
-- The wording of the reports, including the printed schedule and the line at which the power fails, and the files and exit codes.
-- That a printed revision has the schedule's statements in their order, and every attempt, with the flushes where they were placed, and counts and marks them rightly. So it's also only tested that revising a revision changes no flush.
+- That your files are read as they're meant, with no requirement, attempt or flush missed.
+- The exit codes and the printed text, including a plan's schedule, every line number, and which announcements a crash lists.
+- How many flushes `check` says that your schedule has, and which and how many `revise` calls kept, added or removed.
+- That a printed revision has every attempt and announcement in your order, with the flushes where they were placed. So it's also only tested that revising a revision changes no flush.
 - Which crash is shown, where a cycle begins, which of several equally good placings a revision has, and which requirements it cites.
 - That the program doesn't panic.
 
