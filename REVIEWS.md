@@ -26,3 +26,25 @@ README.md or NOTES.md allows each of these, but each could hurt a user.
 6. **A crash can count as losing though recovery would ignore the early write.** With `write d x c`, `checksum x covers d`, `checksum c covers d` and `need x before c`, the schedule `write x`, `flush`, `write d c` is unsafe because "c is on the disk, but d isn't". Recovery would ignore that c. This errs toward an extra flush. Is that wanted?
 
 I also tried three gaps that you've already settled, and they behave as NOTES.md says: a checksum on the only superblock, checksums that cover each other, and a last flush that nothing waits for.
+
+## 2027-01-08, at f4016f7
+**No bug found.** This review looked where the one above didn't.
+
+### Tried
+- Tie rules and printed text at large sizes: 419 random protocols of 500 to 500,000 writes, with shuffled lines, repeated names, shared checksums and writes sent again. Each revision and hopeless order matched a new model byte for byte. Plans' rounds and dropped lists matched too, as did `check`'s verdict on each order that could be revised.
+- Every Unicode character in a name, a reason and a comment, with the plan fed back in. Each was kept whole or refused. Beyond what NOTES.md lists, only the private-use U+10FE80 to U+10FEFF are refused.
+- README's four sample outputs, missing and extra arguments, and file names that look like options, hold escapes or aren't UTF-8.
+- Slow and non-blocking pipes, sockets, a terminal, a reset or hangup in the middle of the input, signals, and limits on file size, stack and memory. No run that lost input or output exited with 0 or 1. Running out of memory exits with 102, which README doesn't list.
+- 17 large inputs under all three commands, most with a million writes: among them trees and rings of checksums, a million announcements and nearly equal names. Each took up to 4 s, apart from gap 7 below. Also names of 500 MiB, and a revision of 4.6 GB.
+
+### For the owner to decide
+These are numbered on from the six above, which are still open.
+
+7. **Small, unrelated transactions can be quadratic too.** This is like gap 1, but has no chain, and no transaction shares a write with another. Each has two commit blocks that cover one record:
+
+       seq 250000 | sed 's/.*/write d& r& a& b&\nchecksum r& covers d&\nchecksum a& covers r&\nchecksum b& covers r&\nneed d& before a&\nneed d& before b&/' > mirrored
+
+   `plan mirrored` took 8 to 17 s for this million writes, and 258 s for four million. If each commit block also lists its `d`, four million get the same plan in 3.6 s. README allows this, and a million writes still take seconds. Is it the "huge tangle" that you accepted?
+8. **All writes are assumed to go to one disk.** README's three assumptions don't include that, though an external journal breaks it. With `write log page` and `need log before page`, the schedule `write log: on sda`, `flush: sdb`, `write page: on sdb` is called safe. `flush sdb`, without the colon, is refused. Should README say that a `flush` has to reach every device?
+9. **No report says that it took a repeated name for a retry.** README warns that different contents need two names, but a copied trace can easily break that. With `write sb` and `announce ok after sb`, take `write sb: dirty`, `flush`, `write sb: clean`, `flush`, `announce ok`. `revise` removes the first flush without a warning, and then the dirty copy could land last. The ticket keeps the reports' wording. Should a note on standard error name the writes that were taken as sent again?
+10. **A record can't hold a checksum of data that it must precede.** An intent log does that, so that recovery can tell whether the data arrived. `write intent data`, `need intent before data` and `checksum intent covers data` get "No schedule is possible", though one flush would serve such a log. That follows from what `checksum` means here. Should README say to leave out a checksum whose holder counts even when it fails?
