@@ -609,3 +609,37 @@ test "a repeated announcement is refused" with scenarios {
     expect run_check(journal, schedule) == refusal("-:6: `fsync-done` is already on line 5")
   })
 }
+
+const looks_like_names = "this reason looks like more names, so remove the colon or reword it"
+
+test "a colon at the end of a name doesn't hide the writes after it" with scenarios {
+  drives = "write C:\nwrite D:\nannounce ok after C: D:\n"
+  resends_a = "write a\nflush\nwrite c: a  # sent again\nwrite b\n"
+  with_tool(() => {
+    expect run_check(drives, "write C:\nflush\nannounce ok\nwrite D:\n")
+      == refusal("protocol:3: {looks_like_names}")
+    expect run_revise("write a b c\nneed a before b\n", resends_a)
+      == refusal("-:3: {looks_like_names}")
+    expect run_command("plan -", input: "write C: D:\nannounce ok after C\n")
+      == refusal("-:1: {looks_like_names}")
+  })
+}
+
+test "a reason can be empty, be on a flush or have names among other words" with scenarios {
+  protocol = "write log page:\nneed log before page: jbd2: log repairs page\n"
+  schedule = "write log: the log\nflush: log\nwrite page:\n"
+  stdout = """
+    # As written, the schedule is safe.
+    # 1 flush, the fewest for this order: 1 kept, 0 added, 0 removed.
+    write log
+    flush  # 1, kept (line 2)
+    write page
+
+    # Why each flush remains. These don't overlap, so no two can share a flush:
+    #   flush 1: log must be durable before page begins (line 2): jbd2: log repairs page
+
+    """
+  with_tool(() => {
+    expect run_revise(protocol, schedule) == CommandResult { stdout }
+  })
+}
