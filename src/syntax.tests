@@ -39,6 +39,92 @@ test "a reason or a comment that's set apart from the names is accepted" {
   expect protocol.events.keys() == ["a", "b"]
 }
 
+// Every way to put a colon after one or more of a statement's words.
+fn with_colons(statement: Str) -> List<Text> {
+  var lines: List<Text> = [""]
+  for word in statement.words() {
+    lines = lines.flat_map(line => [" ", ": ", " :\t"].map(gap => "{line}{word}{gap}"))
+  }
+
+  lines.filter(line => line.has(':'))
+}
+
+const declared = "write a b é\nannounce ok after a"
+
+test "wherever colons fall in a protocol's statement, it keeps every write or is refused" {
+  statement = each("need a b before é", "checksum a covers b é", "announce done after a b é")
+  whole = Protocol.parse("{declared}\n{statement}")
+  for line in with_colons(statement) {
+    protocol = Protocol.parse("{declared}\n{line}") catch mistake {
+      expect mistake.line == 3
+      continue
+    }
+
+    expect protocol.links == whole.links
+  }
+}
+
+test "wherever colons fall in a schedule's statement, it keeps every attempt or is refused" {
+  protocol = Protocol.parse(declared)
+  start = "write a b é\nannounce ok"
+  statement = each("write a a", "write é b a")
+  whole = HandWritten.parse("{start}\n{statement}", protocol)
+  for line in with_colons(statement) {
+    written = HandWritten.parse("{start}\n{line}# note", protocol) catch mistake {
+      expect mistake.line == 3
+      continue
+    }
+
+    expect written == whole
+  }
+}
+
+table Word     | text: Str | is_like_name: Bool {
+  write        | "a"       | true
+  accented     | "é"       | true
+  with_colon   | "b:"      | true
+  label        | "jbd2:"   | true
+  colon        | ":"       | true
+  plain        | "why"     | false
+  capital      | "A"       | false
+  with_comma   | "a,"      | false
+  inner_colon  | "a:b"     | false
+  announcement | "ok"      | false
+}
+
+type Reason = List<Word> where it.size <= 3
+
+fn first_mistake(protocol: Str, schedule: Str) -> Mistake? {
+  _ = HandWritten.parse(schedule, Protocol.parse(protocol)) catch mistake { return mistake }
+  none
+}
+
+test "a reason is refused just when all its words look like names" (words: Reason) {
+  reason = words.map(word => word.text).join(" ")
+  message = "this reason looks like more names, so remove the colon or reword it"
+  is_refused = not words.is_empty() and words.all(word => word.is_like_name)
+  expected = if is_refused { Mistake { line: 3, message } } else { none }
+
+  schedule = "write a b é\nannounce ok"
+  for (statement, step) in [
+    ("write c", "write c"),
+    ("need a before b", ""),
+    ("checksum b covers a", ""),
+    ("announce done after b", "announce done"),
+  ] {
+    expect first_mistake("{declared}\n{statement}: {reason}", "{schedule}\n{step}") == expected
+    if step.is_empty() { continue }
+    expect first_mistake("{declared}\n{statement}", "{schedule}\n{step}: {reason}") == expected
+  }
+
+  expect first_mistake(declared, "{schedule}\nflush: {reason}") is none
+}
+
+test "a reason's words are compared with the writes that are declared ahead of its colon" {
+  expect Protocol.parse("write a b: a") fails Mistake { line: 1, .. }
+  expect Protocol.parse("write a: b\nwrite b").events.keys() == ["a", "b"]
+}
+
 // Unicode's line breaks, and what takes a terminal's cursor back over a comment's `#`.
 table Break       | text: Str {
   line_feed       | "\n"
