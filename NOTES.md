@@ -14,6 +14,7 @@
 8. No safe placing for my order has fewer flushes than its revision, and none with as few keeps more of mine. So revising a revision adds and removes nothing.
 9. Each of a revision's reasons is one of my own requirements, and its flush is the only one in its stretch.
 10. A write that I send again never counts as flushed until a flush follows its last attempt.
+11. A reason that's nothing but writes' names never hides them.
 
 ## Other rules
 - "A before C" is dropped just when C's checksum covers A, directly or through other checksums, and there's no way to pin an ordering. Whatever waits for C still waits for A, so declaring a checksum can add a flush.
@@ -29,7 +30,8 @@
 - A write's checksum of itself is accepted and changes nothing. A write that needs itself is a cycle.
 - "X before C" stays if C doesn't cover X, even when X also comes before something that C covers. C then waits for all that X covers, even a write that C covers too.
 - Names aren't quoted. A name is any word without a comma, colon or `#`, other than `before`, `after`, `covers` and `flush`. A block that's written twice with different contents needs two names.
-- A reason's colon needs a space or a tab after it, and a `#` needs one between it and a statement's words. Inside a reason, any `#` begins a comment, so `see bug #123` is quoted as `see bug`. A colon at the end of a word always begins a reason, so `write C: D:` only declares `C`.
+- A reason's colon needs a space or a tab after it, and a `#` needs one between it and a statement's words. Inside a reason, any `#` begins a comment, so `see bug #123` is quoted as `see bug`.
+- A write counts as already declared in its own line's reason, so `write a b: a` is refused. An announcement's name is an ordinary word in a reason. Any other mistake on a line is reported ahead of a reason that looks like names.
 - Input has to be UTF-8, and its lines end in LF or CR LF. Other line breaks, marks that change the text's direction and control characters but tabs are refused, even in a comment. Only the first mistake is reported.
 - The crash that's shown comes at the end of the earliest round that can lose, breaks the earliest line that it can, and lacks at most one of the writes that have been sent. So any other write that has only timed out so far is "on disk, though not flushed".
 - Huge tangles of checksums may be slow. Otherwise a million writes or attempts take seconds.

@@ -13,7 +13,11 @@
 
 **Don't declare a checksum on a write that recovery can't afford to ignore,** such as the only superblock. Its orderings after what it covers would be dropped, so a crash could leave it on the disk with a checksum that fails, and no good copy. There's no way to pin an ordering.
 
-A statement can end with `: a reason`, which the explanations quote. `#` begins a comment. A name can hold neither, so `inode:7` and `page#1` are refused. This is examples/wal.protocol:
+A statement can end with `: a reason`, which the explanations quote. `#` begins a comment. A name can hold neither, so `inode:7` and `page#1` are refused.
+
+A colon at the end of a name begins a reason too, so `announce ok after C: D:` would only wait for `C`. In either file, a reason is therefore refused if each of its words either names a write that's already declared or ends in a colon. An empty reason is accepted, and so is any reason on a `flush`. **One other word is enough to get a reason accepted,** even a misspelled name or a write that's only declared later, and its names then count for nothing. So `write c: a again` isn't an attempt of `a`.
+
+This is examples/wal.protocol:
 
     # One transaction in a write-ahead log, whose checksums are chained.
     write frame1 frame2 commit page1 page2 log-reset

@@ -51,6 +51,14 @@ pub fn Protocol.find(self, name: Str, kind: EventKind, statement: Statement) -> 
   event
 }
 
+// A colon at the end of a name, as in `after C: D:`, would pass the names after it off as a reason.
+pub fn Protocol.refuse_hidden_writes(self, statement: Statement) {
+  if statement.remark.is_empty() { return }
+  if statement.remark.words().all(word => word.ends_with(":") or @events.get(word) == :write) {
+    fail statement.mistake("this reason looks like more names, so remove the colon or reword it")
+  }
+}
+
 pub fn Protocol.parse(text: Str) -> Protocol {
   var protocol = Protocol {}
   syntax.each_statement(text, statement => protocol.add(statement))
@@ -68,6 +76,7 @@ fn Protocol.add(edit self, statement: Statement) {
     )
   }
 
+  @refuse_hidden_writes(statement)
   if not statement.remark.is_empty() { @remarks[statement.line] = statement.remark }
 }
 

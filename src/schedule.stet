@@ -234,4 +234,6 @@ fn Draft.place(edit self, kind: EventKind, statement: Statement, protocol: Proto
     @order.push(event)
     @lines.push(statement.line)
   }
+
+  protocol.refuse_hidden_writes(statement)
 }
