@@ -643,3 +643,40 @@ test "a reason can be empty, be on a flush or have names among other words" with
     expect run_revise(protocol, schedule) == CommandResult { stdout }
   })
 }
+
+fn note(line: Int, write: Str, file: Str = "-") -> Text {
+  "flushes: {file}:{line}: note: `{write}` is taken as the same bytes sent again\n"
+}
+
+test "a name that's reused for different contents gets a note" with scenarios {
+  stdout = """
+    # As written, the schedule is safe.
+    # 1 flush, the fewest for this order: 1 kept, 0 added, 1 removed.
+    write sb
+    # removed: flush (line 2)
+    write sb
+    flush  # 1, kept (line 4)
+    announce ok
+
+    # Why each flush remains. These don't overlap, so no two can share a flush:
+    #   flush 1: sb must be durable before ok is announced (line 2)
+
+    """
+  with_tool(() => {
+    write_file("s.schedule", "write sb: dirty\nflush\nwrite sb: clean\nflush\nannounce ok\n")
+    expect run_command("revise - s.schedule", input: "write sb\nannounce ok after sb\n")
+      == CommandResult { stdout, stderr: note(3, "sb", "s.schedule") }
+  })
+}
+
+test "after ten notes, the rest get one line" with scenarios {
+  writes = List.filled_by(12, at => "w{at + 1}").join(" ")
+  protocol = "write {writes}\nannounce ok after {writes}\n"
+  schedule = "write {writes}\nwrite w1 {writes}\nflush\nannounce ok\n"
+  stdout = "Safe: no crash can break a requirement. It has 1 flush, the fewest possible.\n"
+  stderr =
+    List.filled_by(10, at => note(2, "w{at + 1}")).join("") + "flushes: -: note: and 2 more\n"
+  with_tool(() => {
+    expect run_check(protocol, schedule) == CommandResult { stdout, stderr }
+  })
+}
