@@ -1,4 +1,5 @@
 // These tests run the real main on a simulated machine.
+import random
 import server/scenarios { CommandResult, run_command, write_file }
 
 const journal: [u8] = embed "../examples/journal.protocol"
@@ -433,8 +434,9 @@ test "writes that are sent again before their flush are safe" with scenarios {
     write checkpoint
     """
   stdout = "Safe: no crash can break a requirement. It has 2 flushes, the fewest possible.\n"
+  stderr = note(2, "data") + note(5, "commit")
   with_tool(() => {
-    expect run_check(journal, schedule) == CommandResult { stdout }
+    expect run_check(journal, schedule) == CommandResult { stdout, stderr }
   })
 }
 
@@ -452,8 +454,9 @@ test "a flush doesn't vouch for a write that's sent again after it" with scenari
     Then commit is on the disk, but data isn't.
 
     """
+  stderr = note(3, "data")
   with_tool(() => {
-    expect run_check(journal, resent_journal) == CommandResult { exit_code: 1, stdout }
+    expect run_check(journal, resent_journal) == CommandResult { exit_code: 1, stdout, stderr }
   })
 }
 
@@ -480,8 +483,9 @@ test "a write isn't yet written until its last attempt has been sent" with scena
     Then commit is on the disk, but data isn't.
 
     """
+  stderr = note(5, "data")
   with_tool(() => {
-    expect run_check(journal, schedule) == CommandResult { exit_code: 1, stdout }
+    expect run_check(journal, schedule) == CommandResult { exit_code: 1, stdout, stderr }
   })
 }
 
@@ -511,8 +515,9 @@ test "an announcement waits for the last attempt of a covered write" with scenar
     Then committed has been announced, but frame1 isn't on the disk.
 
     """
+  stderr = note(3, "frame1")
   with_tool(() => {
-    expect run_check(wal, schedule) == CommandResult { exit_code: 1, stdout }
+    expect run_check(wal, schedule) == CommandResult { exit_code: 1, stdout, stderr }
   })
 }
 
@@ -542,8 +547,9 @@ test "a revision moves a flush to after the last attempt" with scenarios {
     #   flush 2: commit must be durable before fsync-done is announced (line 7): the caller relies on it
 
     """
+  stderr = note(3, "data")
   with_tool(() => {
-    expect run_revise(journal, schedule) == CommandResult { stdout }
+    expect run_revise(journal, schedule) == CommandResult { stdout, stderr }
   })
 }
 
@@ -568,8 +574,10 @@ test "a revision prints every attempt where it stood" with scenarios {
     #   flush 1: a must be durable before b begins (line 2)
 
     """
+  stderr = note(1, "a") + note(3, "c")
   with_tool(() => {
-    expect run_revise("write a b c\nneed a before b\n", schedule) == CommandResult { stdout }
+    expect run_revise("write a b c\nneed a before b\n", schedule)
+      == CommandResult { stdout, stderr }
   })
 }
 
@@ -590,8 +598,9 @@ test "a hopeless order gives the line of the awaited write's last attempt" with 
     But the schedule has commit (line 3) ahead of data (line 5).
 
     """
+  stderr = note(5, "data")
   with_tool(() => {
-    expect run_revise(journal, schedule) == CommandResult { exit_code: 1, stdout }
+    expect run_revise(journal, schedule) == CommandResult { exit_code: 1, stdout, stderr }
   })
 }
 
@@ -678,5 +687,41 @@ test "after ten notes, the rest get one line" with scenarios {
     List.filled_by(10, at => note(2, "w{at + 1}")).join("") + "flushes: -: note: and 2 more\n"
   with_tool(() => {
     expect run_check(protocol, schedule) == CommandResult { stdout, stderr }
+  })
+}
+
+test "each write that's repeated is noted or counted, and nothing else is" (seed: u64)
+    with scenarios {
+  var rng = random.new(seed)
+  writes = List.filled_by(13, at => "w{at}")
+  var attempts = copy writes
+  for write in rng.sample(writes, rng.between(0, writes.size)) {
+    attempts.grow_by(rng.between(1, 3), write)
+  }
+
+  rng.shuffle(edit attempts)
+  var schedule = "write", notes = List<Text>()
+  for at, write in attempts {
+    if at > 0 {
+      schedule.add(["", "\nwrite", "\nflush\n\nwrite"][rng.below(3)])
+    }
+
+    schedule.add(" {write}")
+    if attempts[..at].count(earlier => earlier == write) == 1 {
+      notes.push(note(schedule.lines().size, write))
+    }
+  }
+
+  var stderr = notes.first_items(10).join("")
+  if notes.size > 10 { stderr.add("flushes: -: note: and {notes.size - 10} more\n") }
+
+  // These give safe, unsafe and hopeless schedules, and a cycle.
+  with_tool(() => {
+    for need in ["", "need w0 before w1", "need w0 before w0"] {
+      protocol = "write {writes.join(" ")}\nannounce ok after w0\n{need}"
+      expect run_check(protocol, "{schedule}\nflush\nannounce ok").stderr == stderr
+      expect run_revise(protocol, "{schedule}\nflush\nannounce ok").stderr == stderr
+      expect run_check(protocol, schedule) == refusal("-: the schedule leaves out `ok`")
+    }
   })
 }
