@@ -1,7 +1,7 @@
 # Notes
 
 ## Open questions
-- Can an attempt that timed out still reach the disk after its write has been flushed? It would then overwrite a later version of the same block. The program assumes that it can't, since the ticket calls the write durable by then, and a protocol doesn't say which names share a block.
+None.
 
 ## Rules that must always hold
 1. Every ordering that I require has a flush between its two writes, and success is never announced before what it waits for is durable.
@@ -15,6 +15,7 @@
 9. Each of a revision's reasons is one of my own requirements, and its flush is the only one in its stretch.
 10. A write that I send again never counts as flushed until a flush follows its last attempt.
 11. A reason that's nothing but writes' names never hides them.
+12. I'm told whenever my schedule repeats a write, and only then.
 
 ## Other rules
 - "A before C" is dropped just when C's checksum covers A, directly or through other checksums, and there's no way to pin an ordering. Whatever waits for C still waits for A, so declaring a checksum can add a flush.
@@ -22,6 +23,7 @@
 - A last round that nothing waits for, such as a checkpoint, isn't flushed.
 - A schedule that leaves out a write or an announcement, or repeats an announcement, is refused as bad input.
 - A write begins with its first attempt, since one that timed out may have reached the disk. So all that it waits for has to be flushed before that attempt, which is where its stretches end.
+- The notes on repeated writes come ahead of the answer, even if that's a cycle. The count in `and 1,000 more` has commas. A note that can't be written doesn't change the exit code.
 - A crash lists each write once. One that isn't on the disk is "not yet written" until its last attempt has been sent.
 - A hopeless order gives the lines of the waiting write's first attempt and the awaited write's last.
 - A plan puts each write and announcement in its earliest round, except that a checksum never goes ahead of what it covers. A hand-written schedule may put it ahead.
@@ -29,7 +31,7 @@
 - Where several chains are longest, or there are several cycles, one is shown. A cycle may not be the shortest, and begins with its earliest line.
 - A write's checksum of itself is accepted and changes nothing. A write that needs itself is a cycle.
 - "X before C" stays if C doesn't cover X, even when X also comes before something that C covers. C then waits for all that X covers, even a write that C covers too.
-- Names aren't quoted. A name is any word without a comma, colon or `#`, other than `before`, `after`, `covers` and `flush`. A block that's written twice with different contents needs two names.
+- Names aren't quoted. A name is any word without a comma, colon or `#`, other than `before`, `after`, `covers` and `flush`.
 - A reason's colon needs a space or a tab after it, and a `#` needs one between it and a statement's words. Inside a reason, any `#` begins a comment, so `see bug #123` is quoted as `see bug`.
 - A write counts as already declared in its own line's reason, so `write a b: a` is refused. An announcement's name is an ordinary word in a reason. Any other mistake on a line is reported ahead of a reason that looks like names.
 - Input has to be UTF-8, and its lines end in LF or CR LF. Other line breaks, marks that change the text's direction and control characters but tabs are refused, even in a comment. Only the first mistake is reported.

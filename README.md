@@ -101,6 +101,7 @@ A schedule can have a write any number of times, on one line or several. Each ti
 A write is only sure to be durable once a flush follows its last attempt, so the flush on line 2 does nothing for `data`:
 
     $ tmp/flushes check examples/journal.protocol examples/journal-resent.schedule
+    flushes: examples/journal-resent.schedule:3: note: `data` is taken as the same bytes sent again
     Unsafe. The protocol says:
       data must be durable before commit begins (line 5): a file must never show stale blocks
 
@@ -114,7 +115,9 @@ A write is only sure to be durable once a flush follows its last attempt, so the
 
 A write *begins* with its first attempt, so all that it waits for has to be flushed before that one. In a crash, a write that isn't on the disk is "not yet written" until its last attempt has been sent. `revise` prints every attempt where it stood, and may put a flush between two of them. An announcement can't be repeated.
 
-**A block that's written twice with different contents still needs two names.** The same name means the same bytes.
+The same name means the same bytes, so `check` and `revise` print a note on standard error for each write that's repeated, with the line of its second attempt. After ten, the rest get one line, such as `and 2 more`. Notes don't change the answer or the exit code.
+
+**A block that's written twice with different contents needs two names, and an ordering between them.** Declare `write v1 v2`, and add `need v1 before v2`. Without that they can share a round, and v1 may land last and undo v2. If v2's checksum covers v1, that ordering is dropped like any other, so leave such a checksum out.
 
 ## Input and exit codes
 Either file can be `-`, for standard input. The exit code is 0 for a plan, a safe schedule or a revision, 1 for a cycle, a losing crash or an order that no flush can help, 2 for input that can't be used, and 3 if output was lost. If the reader closes the pipe, as `head` does, it's 141.

@@ -3,6 +3,7 @@ import cli
 import io
 import ./commands { Answer }
 import ./protocol { Protocol }
+import ./report
 import ./schedule { HandWritten }
 import ./syntax { Mistake }
 
@@ -37,6 +38,7 @@ fn load<T: Owned>(file: cli.FileOrDash, parse: fn(Str) -> T fails Mistake) -> T 
   }
 }
 
+// Once both files are accepted, this also notes the writes that the schedule repeats.
 fn load_both(
   protocol_file: cli.FileOrDash,
   schedule_file: cli.FileOrDash,
@@ -47,6 +49,7 @@ fn load_both(
 
   protocol = load(protocol_file, Protocol.parse)
   written = load(schedule_file, text => HandWritten.parse(text, protocol))
+  for note in report.repeats(protocol, written, schedule_file.text()) { tell(note) }
   (protocol, written)
 }
 
@@ -64,8 +67,10 @@ fn run(command: Command) -> Answer {
   }
 }
 
+fn tell(message: Str) { io.print_error("flushes: {message}") }
+
 fn complain(exit: Exit, message: Str) -> u8 {
-  io.print_error("flushes: {message}")
+  tell(message)
   exit.code
 }
 

@@ -142,6 +142,23 @@ fn covered_start(protocol: Protocol, written: HandWritten, stretch: Stretch) -> 
   "and so must {protocol.name(write)}, which {protocol.name(stretch.link.earlier)} covers"
 }
 
+const max_notes = 10
+
+// A name that's reused for different contents looks just like a retry, so each is pointed out.
+pub fn repeats(protocol: Protocol, written: HandWritten, file: Str) -> List<Text> {
+  seconds = written.second_attempts()
+  var notes = seconds.first_items(max_notes).map(position => {
+    name = protocol.name(written.order[position])
+    "{file}:{written.lines[position]}: note: `{name}` is taken as the same bytes sent again"
+  })
+
+  if seconds.size > max_notes {
+    notes.push("{file}: note: and {(seconds.size - max_notes).with_commas()} more")
+  }
+
+  notes
+}
+
 fn flushes(count: Int) -> Text { count.with_noun("flush", "flushes") }
 
 // Says what a link asks for, where it's stated, and why.

@@ -145,6 +145,29 @@ pub fn HandWritten.last_line(self, round: Round) -> u32 {
   @lines[end - 1]
 }
 
+// Returns the position of each repeated write's second attempt, in order.
+pub fn HandWritten.second_attempts(self) -> List<Int> {
+  claim result == range_list(0, @order.size).filter(position => is_second(@order, position))
+
+  var counts = List.filled(@positions.size, u32(0)), seconds = List<Int>()
+  for position, event in @order {
+    invariant every write, count in counts {
+      count == @order[..position].count(other => other == write)
+    }
+
+    invariant seconds == range_list(0, position).filter(at => is_second(@order, at))
+
+    counts[event] += 1
+    if counts[event] == 2 { seconds.push(position) }
+  }
+
+  seconds
+}
+
+spec fn is_second(order: [EventId], position: Int) -> Bool {
+  order.get(position) is some(event) and order[..position].count(other => other == event) == 1
+}
+
 // Prints the schedule's statements with flushes at these rising positions, in place of its own.
 pub fn HandWritten.format(self, flushes: [Position], protocol: Protocol) -> Text {
   var out = "", placed = 0, passed = 0

@@ -95,7 +95,9 @@ awk -v n=$size 'BEGIN {
   for (i = 1; i <= n; i++) printf " w%d w%d", i, i
   print "\nannounce ok"
 }' > doubled
-expect 0 '# As written, the schedule is unsafe.' revise chain doubled
+expect 0 '# As written, the schedule is unsafe.' revise chain doubled 2> err
+[ "$(tail -n +11 err)" = 'flushes: doubled: note: and 999,990 more' ] ||
+  { echo "a million repeats gave: $(tail -n 1 err)"; exit 1; }
 [ "$(awk '$1 == "write" && NF == 3 && $2 == $3' out | wc -l)" -eq $size ] ||
   { echo "a revision didn't keep each write's two attempts together"; exit 1; }
 mv out revised

@@ -40,6 +40,11 @@ expect_text err 'the output is incomplete'
 expect_exit 3 sh -c '"$PROGRAM" revise protocol faulty > /dev/full'
 expect_text err 'the output is incomplete'
 
+# A note that can't be written doesn't change the answer.
+{ echo 'write log'; cat revised; } > resent
+expect_exit 0 sh -c '"$PROGRAM" check protocol resent 2> /dev/full'
+expect_text out 'Safe'
+
 expect_exit 2 "$PROGRAM" plan missing
 expect_text err 'no such file or folder'
 
