@@ -725,3 +725,19 @@ test "each write that's repeated is noted or counted, and nothing else is" (seed
     }
   })
 }
+
+test "a dropped ordering is listed once for each line that it's on" with scenarios {
+  protocol = "write a c b\nneed a c a before b\nneed a before b\nchecksum b covers a c\n"
+  stdout = """
+    # 0 flushes, the fewest possible.
+    write a c b
+
+    # Dropped, because the later write's checksum covers the earlier one:
+    #   a c before b (line 2)
+    #   a before b (line 3)
+
+    """
+  with_tool(() => {
+    expect run_command("plan -", input: protocol) == CommandResult { stdout }
+  })
+}
