@@ -69,7 +69,8 @@ fn expect_right_plan(world: Model) {
     world.rules.filter(rule => not rule.is_checksum and world.covers(rule.later, rule.earlier))
   expect chain.count(rule => not rule.is_checksum and not needless.has(rule)) == flushes
   statements = needless.group_by(rule => rule.line).map((line, group) => {
-    "#   {group.map(rule => rule.earlier).join(" ")} before {group[0].later} (line {line})\n"
+    writes = Set.of(group.map(rule => rule.earlier)).keys()
+    "#   {writes.join(" ")} before {group[0].later} (line {line})\n"
   })
 
   expect (answer.text.cut_text("the earlier one:\n").1 else "") == statements.join("")

@@ -16,7 +16,8 @@ pub data Model {
 }
 
 // A protocol has up to six writes and three announcements, and its statements come in any order.
-// Three in four have no cycle by construction, and the rest may have one.
+// A statement may name a write several times. Three protocols in four have no cycle by
+// construction, and the rest may have one.
 pub fn Model.random(edit rng: Rng) -> Model {
   var names = rng.sample(write_names, rng.between(0, write_names.size))
   rng.shuffle(edit names)
@@ -38,7 +39,11 @@ pub fn Model.random(edit rng: Rng) -> Model {
     if pool.is_empty() { continue }
 
     most = if rng.chance(0.25) { pool.size } else { min(2, pool.size) }
-    earlier = rng.sample(pool, rng.between(1, most))
+    var earlier = rng.sample(pool, rng.between(1, most))
+    while rng.chance(0.2) {
+      earlier.insert(rng.between(0, earlier.size), earlier[rng.below(earlier.size)])
+    }
+
     later = if keyword == "announce" {
       announcement_names[world.announcements.size]
     } else {
