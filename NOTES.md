@@ -19,6 +19,7 @@ None.
 
 ## Other rules
 - "A before C" is dropped just when C's checksum covers A, directly or through other checksums, and there's no way to pin an ordering. Whatever waits for C still waits for A, so declaring a checksum can add a flush.
+- A plan lists dropped orderings by line, with each write once, where it first stands. An ordering that's on two lines is listed for each.
 - Writes whose checksums cover each other are a cycle.
 - A last round that nothing waits for, such as a checkpoint, isn't flushed.
 - A schedule that leaves out a write or an announcement, or repeats an announcement, is refused as bad input.

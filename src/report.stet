@@ -30,10 +30,16 @@ pub fn plan(protocol: Protocol, found: Plan, dropped: [Link]) -> Text {
     out.add("\n# Dropped, because the later write's checksum covers the earlier one:\n")
   }
 
-  // A statement's orderings share a line, so that its later write is only named once.
+  // A statement's orderings share a line, which names each write once.
+  var listed_for_line = List.filled(protocol.events.size, u32(0))
   for group in dropped.chunks_by(link => (link.line, link.later)) {
-    earlier = group.map(link => protocol.name(link.earlier)).join(" ")
-    out.add("#   {earlier} before {protocol.name(group[0].later)} (line {group[0].line})\n")
+    out.add("#  ")
+    for link in group {
+      if listed_for_line[link.earlier] != link.line { out.add(" {protocol.name(link.earlier)}") }
+      listed_for_line[link.earlier] = link.line
+    }
+
+    out.add(" before {protocol.name(group[0].later)} (line {group[0].line})\n")
   }
 
   out
