@@ -25,14 +25,14 @@ test "checksums of each other are a cycle" {
   expect dropped("checksum a covers b\nchecksum b covers a") fails Cycle { .. }
 }
 
-// There are enough writes here to need several sweeps.
-test "tangled checksums drop what a plain closure says that they cover" {
-  size = 300
-  var rng = random.new(each(0..5))
+// `ids` are in dependency order, and `below` has all that each write covers.
+type Tangle { ids: List<EventId>, links: List<Link>, below: List<Set<EventId>> }
+
+fn Tangle.random(size: Size, most_covered: Int, seed: Int) -> Tangle {
+  var rng = random.new(seed)
   var ids = List.filled_by(size, id => u32(id))
   rng.shuffle(edit ids)
 
-  most_covered = each(1, 2, 4)
   var links = List<Link>(), below = List.filled(size, Set<EventId>())
   for rank in 1..size {
     later = ids[rank]
@@ -44,17 +44,36 @@ test "tangled checksums drop what a plain closure says that they cover" {
     }
   }
 
-  for earlier in ids {
-    for later in ids {
-      links.push(Link { earlier, later, kind: :ordering, line: 2 })
+  Tangle { ids, links, below }
+}
+
+// Adds an ordering for each pair of ranks that's chosen, and expects the covered ones to be
+// dropped.
+fn Tangle.expect_pruned(self, is_chosen: fn(Int, Int) -> Bool) {
+  var links = copy @links
+  for earlier_rank, earlier in @ids {
+    for later_rank, later in @ids {
+      if is_chosen(earlier_rank, later_rank) {
+        links.push(Link { earlier, later, kind: :ordering, line: 2 })
+      }
     }
   }
 
   var expected = Pruned { kept: [], dropped: [] }
   for link in links {
-    is_covered = link.kind == :ordering and below[link.later].has(link.earlier)
+    is_covered = link.kind == :ordering and @below[link.later].has(link.earlier)
     if is_covered { expected.dropped.push(link) } else { expected.kept.push(link) }
   }
 
-  expect prune(size, links) == expected
+  expect prune(@ids.size, links) == expected
+}
+
+// There are enough writes here to need several sweeps.
+test "tangled checksums drop what a plain closure says that they cover" {
+  Tangle.random(300, each(1, 2, 4), each(0..5)).expect_pruned((_, _) => true)
+}
+
+test "a tangle is pruned rightly when all wait for a few headers, and a seal waits for all" {
+  Tangle.random(1000, each(2, 4), each(0..3))
+    .expect_pruned((earlier, later) => earlier < 8 or later == 999)
 }

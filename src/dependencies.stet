@@ -2,7 +2,7 @@
 // be answered in one pass.
 import graph { Graph }
 import ./protocol { EventId, Link }
-import ./rules { are_in_order, are_within, is_cycle }
+import ./rules { are_flipped, are_in_order, are_within, is_cycle }
 
 pub type Dependencies { pub readonly event_count: Size, pub readonly links: List<Link> }
   claim are_within(@links, @event_count) and are_in_order(@links)
@@ -22,6 +22,17 @@ pub fn Dependencies.new(event_count: Size, take links: List<Link>) -> Dependenci
   ranks = rank_events(event_count, links)
   links.sort_by_int(link => ranks[link.later])
   Dependencies { event_count, links }
+}
+
+// The same graph, with every link leading the other way.
+pub fn Dependencies.flipped(self) -> Dependencies {
+  claim result.event_count == @event_count
+  claim are_flipped(result.links, @links) and are_flipped(@links, result.links)
+
+  Dependencies {
+    event_count: @event_count,
+    links: List.filled_by(@links.size, at => @links[@links.size - 1 - at].flipped()),
+  }
 }
 
 // Numbers the events so that every link leads upward.

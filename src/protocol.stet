@@ -17,6 +17,8 @@ pub type LinkKind =
 // An edge of the dependency graph, and the line of the description that it comes from.
 pub data Link { earlier: EventId, later: EventId, kind: LinkKind, line: u32 }
 
+pub fn Link.flipped(self) -> Link { Link { ..self, earlier: @later, later: @earlier } }
+
 pub type Protocol {
   pub readonly events: Map<Text, EventKind> = Map(),
   pub readonly links: List<Link> = [],

@@ -17,6 +17,11 @@ pub spec fn are_in_order(links: [Link]) -> Bool {
   }
 }
 
+// Each of the links is among the others, but leads the other way there.
+pub spec fn are_flipped(links: [Link], others: [Link]) -> Bool {
+  every link in links { others.has(link.flipped()) }
+}
+
 // A list of links with no limit on its size, for claims about every chain or some chain.
 pub spec data Chain { links: List<Link> }
 

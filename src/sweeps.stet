@@ -1,5 +1,6 @@
 // Finds out whether holders cover writes, for any tangle of checksums. It gives each of 64 holders
-// a bit, and passes the bits down all the checksums in one sweep.
+// a bit, and passes the bits down all the checksums in one sweep. Where many holders ask about
+// the same write, such as a log's header, that write gets the bit instead, and passes it up.
 import ./covering { covers, depends_on }
 import ./dependencies { Dependencies }
 import ./protocol { EventId, Link }
@@ -10,8 +11,64 @@ pub data Question { holder: EventId, write: EventId, link_at: Size }
 
 pub spec fn Question.is_yes(self, links: [Link]) -> Bool { depends_on(links, @holder, @write) }
 
+fn Question.flipped(self) -> Question { Question { ..self, holder: @write, write: @holder } }
+
+// How many questions each event has a part in, and so how many its bit would answer.
+pub type Tally { as_holder: List<u32>, as_write: List<u32> }
+
+pub fn Tally.new(event_count: Size, questions: [Question]) -> Tally {
+  var as_holder = List.filled(event_count, u32(0)), as_write = List.filled(event_count, u32(0))
+  for question in questions {
+    as_holder[question.holder] += 1
+    as_write[question.write] += 1
+  }
+
+  Tally { as_holder, as_write }
+}
+
+fn Tally.favors_write(self, question: Question) -> Bool {
+  @as_write[question.write] > @as_holder[question.holder]
+}
+
+// Whether giving bits to the favored writes would save more than half of the sweeps.
+fn Tally.is_worth_flipping(self, questions: [Question]) -> Bool {
+  var goes_up = List.filled(@as_write.size, false), goes_down = List.filled(@as_holder.size, false)
+  for question in questions {
+    if @favors_write(question) {
+      goes_up[question.write] = true
+    } else {
+      goes_down[question.holder] = true
+    }
+  }
+
+  split = [goes_up, goes_down].sum(events => events.count(goes => goes).ceil_div(64))
+  2 * split < @as_holder.count(count => count > 0).ceil_div(64)
+}
+
 // Returns the questions whose holder is their write or covers it.
 pub fn answered_yes(checksums: Dependencies, take questions: List<Question>) -> List<Question> {
+  spec links = checksums.links
+  proved require are_checksums(links)
+  claim every question in result { (old questions).has(question) and question.is_yes(links) }
+  claim every question in old questions {
+    if question.is_yes(links) { result.has(question) }
+  }
+
+  tally = Tally(checksums.event_count, questions)
+  if not tally.is_worth_flipping(questions) { return swept_down(checksums, questions) }
+
+  down = questions.filter(question => not tally.favors_write(question))
+  up = questions.filter(question => tally.favors_write(question))
+  swept_down(checksums, down) + swept_up(checksums, up)
+}
+
+// Sweeping up the checksums is sweeping down them once they've been flipped.
+fn swept_up(checksums: Dependencies, questions: [Question]) -> List<Question> {
+  found = swept_down(checksums.flipped(), questions.map(question => question.flipped()))
+  found.map(question => question.flipped())
+}
+
+fn swept_down(checksums: Dependencies, take questions: List<Question>) -> List<Question> {
   spec links = checksums.links
   proved require are_checksums(links)
   claim every question in result { (old questions).has(question) and question.is_yes(links) }
