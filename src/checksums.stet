@@ -3,13 +3,19 @@
 //
 // That's a question of reachability for each ordering, and a search for each would take quadratic
 // time on a log whose checksums are chained. So an index answers in constant time wherever the
-// checksums form trees, and the questions that it leaves open are answered 64 holders at a time.
+// checksums form trees. A short search answers for writes that are near each other, and the
+// questions that are still open are answered by sweeps over all the checksums.
+import graph { Graph }
 import ./covering { covers, is_needless }
 import ./dependencies { Cycle, Dependencies }
 import ./protocol { EventId, Link }
 import ./rules { are_checksums, are_in_order, are_within, is_cycle }
 import ./spans { Span }
-import ./sweeps { Question }
+import ./sweeps { Question, Tally }
+
+// A search's steps are far slower than a sweep's. This keeps the time that's lost on searches that
+// give up to a few percent of what the sweeps take.
+const sweep_steps_per_search_step = 512
 
 // Both lists keep the description's order.
 pub data Pruned { kept: List<Link>, dropped: List<Link> }
@@ -65,7 +71,7 @@ fn find_covered(checksums: Dependencies, links: [Link]) -> List<Bool> {
   }
 
   spec known = is_covered
-  answered = sweeps.answered_yes(checksums, open)
+  answered = answered_yes(checksums, index, open)
   for at, question in answered {
     invariant every i in 0..links.size {
       if is_covered[i] { is_needless(checksums.links, links[i]) }
@@ -91,11 +97,42 @@ spec fn asks_about(question: Question, links: [Link]) -> Bool {
     and question.holder != question.write
 }
 
+// Returns the questions whose holder is their write or covers it.
+fn answered_yes(
+  checksums: Dependencies,
+  index: Index,
+  take questions: List<Question>,
+) -> List<Question> {
+  spec links = checksums.links
+  proved require are_checksums(links), index.describes(links)
+  claim every question in result { (old questions).has(question) and question.is_yes(links) }
+  claim every question in old questions {
+    if question.is_yes(links) { result.has(question) }
+  }
+
+  if questions.is_empty() { return [] }
+
+  below = dependencies.graph_of(checksums.event_count, checksums.links)
+  tally = Tally(checksums.event_count, questions)
+  var found = List<Question>()
+  questions.retain(question => {
+    steps = tally.share_of_sweep(checksums, question) / sweep_steps_per_search_step
+    if steps == 0 { return true }
+
+    coverage = index.search(below, question.holder, question.write, steps)
+    if coverage == :yes { found.push(question) }
+    coverage == :maybe
+  })
+
+  sweeps.answered_yes(checksums, questions) + found
+}
+
 // Each covered write takes its first holder as its parent, which makes a forest.
 type Index {
   subtrees: List<Span>,  // A write's span contains just the spans of the writes below it.
   hulls: List<Span>,  // A write's hull contains the hull of all that it covers, and maybe others.
   outside_forest: Set<(EventId, EventId)>,  // The other holders, each with the write it covers.
+  levels: List<u32>,  // No write has a higher level than its holders.
 }
 
 spec fn Index.describes(self, links: [Link]) -> Bool {
@@ -107,6 +144,7 @@ spec fn Index.describes(self, links: [Link]) -> Bool {
     })
     and (every pair in @outside_forest { covers(links, pair.0, pair.1) })
     and hulls_nest(@hulls, links)
+    and covering.rises(@levels.map(level => Int(level)), links)
 }
 
 spec fn hulls_nest(hulls: [Span], links: [Link]) -> Bool {
@@ -146,13 +184,43 @@ fn Index.new(checksums: Dependencies) -> Index {
     hulls[link.later] = hulls[link.later].joined(hulls[link.earlier])
   }
 
-  Index { subtrees, hulls, outside_forest }
+  Index { subtrees, hulls, outside_forest, levels: levels(checksums) }
+}
+
+// A write's level is the position of the first checksum on it, or the end if there's none.
+fn levels(checksums: Dependencies) -> List<u32> {
+  var positions = List.filled(checksums.event_count, u32(checksums.links.size))
+  for at, link in reverse checksums.links { positions[link.earlier] = u32(at) }
+  positions
 }
 
 fn Index.covers(self, holder: EventId, write: EventId) -> Coverage {
   if holder == write or not @hulls[holder].contains(@hulls[write]) { return :no }
   if @subtrees[holder].contains(@subtrees[write]) { return :yes }
+  if @levels[holder] < @levels[write] { return :no }
   if @outside_forest.has((holder, write)) { :yes } else { :maybe }
+}
+
+// Looks down from the holder, nearest first, wherever the index doesn't rule the write out. It
+// gives up rather than follow more than `steps` checksums.
+fn Index.search(self, below: Graph, holder: EventId, write: EventId, steps: Int) -> Coverage {
+  var reached: List<EventId> = [holder], done = 0, steps_left = steps
+  while reached.get(done) is some(event) {
+    for covered in below.successors(event) {
+      if steps_left <= 0 { return :maybe }
+      steps_left -= 1
+      if covered == write { return :yes }
+      match @covers(covered, write) {
+        :yes => return :yes
+        :no => {}
+        :maybe => reached.push(covered)
+      }
+    }
+
+    done += 1
+  }
+
+  :no
 }
 
 // An index never gives a wrong yes or no.

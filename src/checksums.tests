@@ -77,3 +77,20 @@ test "a tangle is pruned rightly when all wait for a few headers, and a seal wai
   Tangle.random(1000, each(2, 4), each(0..3))
     .expect_pruned((earlier, later) => earlier < 8 or later == 999)
 }
+
+// Sweeps are so cheap at this size that `prune` never searches.
+test "a search gives the plain closure's answer, unless it runs out of steps" {
+  tangle = Tangle.random(60, each(2, 4), each(0..3))
+  checksums = Dependencies(tangle.ids.size, tangle.links)
+  index = Index(checksums)
+  below = dependencies.graph_of(checksums.event_count, checksums.links)
+  for holder in tangle.ids {
+    for write in tangle.ids {
+      expected: Coverage = if tangle.below[holder].has(write) { :yes } else { :no }
+      expect index.search(below, holder, write, 1_000_000) == expected
+      expect every steps in 0..4 {
+        [expected, :maybe].has(index.search(below, holder, write, steps))
+      }
+    }
+  }
+}

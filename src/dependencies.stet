@@ -35,6 +35,12 @@ pub fn Dependencies.flipped(self) -> Dependencies {
   }
 }
 
+// Has an edge from each link's later event to its earlier one.
+pub fn graph_of(event_count: Size, links: [Link]) -> Graph {
+  edges = links.map(link => (Int(link.later), Int(link.earlier)))
+  Graph.from_edges(event_count, edges) else panic("a protocol's links fit in a graph")
+}
+
 // Numbers the events so that every link leads upward.
 fn rank_events(event_count: Size, links: [Link]) -> List<u32> {
   claim if succeeds {
@@ -45,8 +51,7 @@ fn rank_events(event_count: Size, links: [Link]) -> List<u32> {
 
   claim if fails Cycle(cycle) { is_cycle(cycle.links, links) }
 
-  edges = links.map(link => (Int(link.later), Int(link.earlier)))
-  needs = Graph.from_edges(event_count, edges) else panic("a protocol's links fit in a graph")
+  needs = graph_of(event_count, links)
   order = needs.reverse_toposort() catch cycle { fail cycle_through(cycle.nodes.reversed(), links) }
 
   first_positions(order)

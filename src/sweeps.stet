@@ -26,6 +26,12 @@ pub fn Tally.new(event_count: Size, questions: [Question]) -> Tally {
   Tally { as_holder, as_write }
 }
 
+// About how many of a sweep's steps are taken for this question's sake.
+pub fn Tally.share_of_sweep(self, checksums: Dependencies, question: Question) -> Int {
+  sharing_bit = Int(max(@as_holder[question.holder], @as_write[question.write]))
+  (checksums.event_count + checksums.links.size) / (64 * sharing_bit)
+}
+
 fn Tally.favors_write(self, question: Question) -> Bool {
   @as_write[question.write] > @as_holder[question.holder]
 }
