@@ -6,8 +6,8 @@
 // checksums form trees. A short search answers for writes that are near each other, and the
 // questions that are still open are answered by sweeps over all the checksums.
 import graph { Graph }
-import ./covering { covers, is_needless }
-import ./dependencies { Cycle, Dependencies }
+import ./covering { covers, depends_on, is_needless }
+import ./dependencies { Cycle, Dependencies, is_graph_of }
 import ./protocol { EventId, Link }
 import ./rules { are_checksums, are_in_order, are_within, is_cycle }
 import ./spans { Span }
@@ -112,18 +112,36 @@ fn answered_yes(
 
   if questions.is_empty() { return [] }
 
-  below = dependencies.graph_of(checksums.event_count, checksums.links)
+  search = Search(checksums, index)
   tally = Tally(checksums.event_count, questions)
-  var found = List<Question>()
-  questions.retain(question => {
+  spec asked = questions
+
+  // The questions that stay open are moved to the front.
+  var found = List<Question>(), open_count = 0
+  for at in 0..questions.size {
+    invariant open_count <= at and questions.size == asked.size
+    invariant every i in at..asked.size { questions[i] == asked[i] }
+    invariant every i in 0..open_count { asked.has(questions[i]) }
+    invariant every question in found { asked.has(question) and question.is_yes(links) }
+    invariant every i in 0..at {
+      if asked[i].is_yes(links) {
+        found.has(asked[i]) or any j in 0..open_count { questions[j] == asked[i] }
+      }
+    }
+
+    question = questions[at]
     steps = tally.share_of_sweep(checksums, question) / sweep_steps_per_search_step
-    if steps == 0 { return true }
+    match search.answer(question, steps) {
+      :yes => found.push(question)
+      :no => {}
+      :maybe => {
+        questions[open_count] = question
+        open_count += 1
+      }
+    }
+  }
 
-    coverage = index.search(below, question.holder, question.write, steps)
-    if coverage == :yes { found.push(question) }
-    coverage == :maybe
-  })
-
+  questions.truncate(open_count)
   sweeps.answered_yes(checksums, questions) + found
 }
 
@@ -189,8 +207,20 @@ fn Index.new(checksums: Dependencies) -> Index {
 
 // A write's level is the position of the first checksum on it, or the end if there's none.
 fn levels(checksums: Dependencies) -> List<u32> {
+  spec links = checksums.links
+  claim result.size == checksums.event_count
+  claim every link in links { result[link.earlier] <= result[link.later] }
+
   var positions = List.filled(checksums.event_count, u32(checksums.links.size))
-  for at, link in reverse checksums.links { positions[link.earlier] = u32(at) }
+  for at, link in reverse checksums.links {
+    invariant every i in at..links.size { positions[links[i].earlier] <= i }
+    invariant every write, i in positions {
+      i == links.size or (i < links.size and links[i].earlier == write)
+    }
+
+    positions[link.earlier] = u32(at)
+  }
+
   positions
 }
 
@@ -199,28 +229,6 @@ fn Index.covers(self, holder: EventId, write: EventId) -> Coverage {
   if @subtrees[holder].contains(@subtrees[write]) { return :yes }
   if @levels[holder] < @levels[write] { return :no }
   if @outside_forest.has((holder, write)) { :yes } else { :maybe }
-}
-
-// Looks down from the holder, nearest first, wherever the index doesn't rule the write out. It
-// gives up rather than follow more than `steps` checksums.
-fn Index.search(self, below: Graph, holder: EventId, write: EventId, steps: Int) -> Coverage {
-  var reached: List<EventId> = [holder], done = 0, steps_left = steps
-  while reached.get(done) is some(event) {
-    for covered in below.successors(event) {
-      if steps_left <= 0 { return :maybe }
-      steps_left -= 1
-      if covered == write { return :yes }
-      match @covers(covered, write) {
-        :yes => return :yes
-        :no => {}
-        :maybe => reached.push(covered)
-      }
-    }
-
-    done += 1
-  }
-
-  :no
 }
 
 // An index never gives a wrong yes or no.
@@ -234,4 +242,72 @@ proof fn index_is_right(index: Index, links: [Link], holder: EventId, write: Eve
     covering.covering_rises(index.hulls.map(hull => -Int(hull.start)), links, holder, write)
     covering.covering_rises(index.hulls.map(hull => Int(hull.end)), links, holder, write)
   }
+}
+
+// `below` leads from each holder to the writes that its checksum names.
+type Search { index: read Index, below: Graph, links: ProofOnly<List<Link>> }
+  claim are_checksums(@links) and @index.describes(@links) and is_graph_of(@below, @links)
+
+fn Search.new(checksums: Dependencies, index: Index) -> Search {
+  proved require are_checksums(checksums.links), index.describes(checksums.links)
+  claim result.links == checksums.links
+
+  below = dependencies.graph_of(checksums.event_count, checksums.links)
+  Search { index, below, links: proof_only(checksums.links) }
+}
+
+// Looks down from the holder, nearest first, wherever the index doesn't rule the write out. It
+// gives up rather than follow more than `steps` checksums.
+fn Search.answer(self, question: Question, steps: Int) -> Coverage {
+  spec links = @links
+  claim if result == :yes { question.is_yes(links) }
+  claim if result == :no { not question.is_yes(links) }
+
+  Question { holder, write, .. } = question
+  if holder == write { return :yes }
+  if steps == 0 { return :maybe }
+
+  var reached: List<EventId> = [holder], done = 0, steps_left = steps
+  while reached.get(done) is some(event) {
+    invariant done <= reached.size
+    invariant every other in reached {
+      if covers(links, other, write) { covers(links, holder, write) }
+    }
+
+    invariant if covers(links, holder, write) {
+      any i in done..reached.size { covers(links, reached[i], write) }
+    }
+
+    decreases max(steps_left, 0) + reached.size - done
+
+    proof covering.covering_takes_a_step(links, event, write)
+    named = @below.successors(event)
+    spec work = max(steps_left, 0) + reached.size
+    for at, covered in named {
+      invariant done < reached.size and max(steps_left, 0) + reached.size <= work
+      invariant every other in reached {
+        if covers(links, other, write) { covers(links, holder, write) }
+      }
+
+      invariant if covers(links, holder, write) {
+        (any i in done + 1..reached.size { covers(links, reached[i], write) })
+          or any i in at..named.size { depends_on(links, named[i], write) }
+      }
+
+      if steps_left <= 0 { return :maybe }
+      steps_left -= 1
+      if covered == write { return :yes }
+
+      proof index_is_right(@index, links, covered, write)
+      match @index.covers(covered, write) {
+        :yes => return :yes
+        :no => {}
+        :maybe => reached.push(covered)
+      }
+    }
+
+    done += 1
+  }
+
+  :no
 }

@@ -83,14 +83,18 @@ test "a search gives the plain closure's answer, unless it runs out of steps" {
   tangle = Tangle.random(60, each(2, 4), each(0..3))
   checksums = Dependencies(tangle.ids.size, tangle.links)
   index = Index(checksums)
-  below = dependencies.graph_of(checksums.event_count, checksums.links)
+  search = Search(checksums, index)
   for holder in tangle.ids {
     for write in tangle.ids {
-      expected: Coverage = if tangle.below[holder].has(write) { :yes } else { :no }
-      expect index.search(below, holder, write, 1_000_000) == expected
-      expect every steps in 0..4 {
-        [expected, :maybe].has(index.search(below, holder, write, steps))
+      question = Question { holder, write, link_at: 0 }
+      expected: Coverage = if holder == write or tangle.below[holder].has(write) {
+        :yes
+      } else {
+        :no
       }
+
+      expect search.answer(question, 1_000_000) == expected
+      expect every steps in 0..4 { [expected, :maybe].has(search.answer(question, steps)) }
     }
   }
 }

@@ -1,6 +1,6 @@
 // What a checksum covers, as the claims use it. None of this is built into the program.
 import ./protocol { Link }
-import ./rules { Chain, are_checksums, are_in_order, is_chain, is_cycle }
+import ./rules { Chain, are_checksums, are_flipped, are_in_order, is_chain, is_cycle }
 
 // The holder's checksum covers the write, directly or through other checksums.
 pub spec fn covers(links: [Link], holder: Int, write: Int) -> Bool {
@@ -71,6 +71,53 @@ pub proof fn covering_is_kept(links: [Link], others: [Link]) {
   claim every holder: Int {
     every write: Int {
       if covers(links, holder, write) { covers(others, holder, write) }
+    }
+  }
+}
+
+// Flipping every link swaps holders with the writes that they cover.
+pub proof fn covering_flips(links: [Link], flipped: [Link], holder: Int, write: Int) {
+  require are_flipped(links, flipped)
+  claim if covers(links, holder, write) { covers(flipped, write, holder) }
+
+  prove every chain: Chain {
+    if is_checksum_chain(chain.links, links, write, holder) { covers(flipped, write, holder) }
+  } by {
+    chain_covers(
+      Chain { links: chain.links.reversed().map(link => link.flipped()) },
+      flipped,
+      write,
+      holder,
+    )
+  }
+}
+
+// A holder covers a write just when one that its checksum names depends on it.
+pub proof fn covering_takes_a_step(links: [Link], holder: Int, write: Int) {
+  require are_checksums(links)
+  claim covers(links, holder, write) == any link in links {
+    link.later == holder and depends_on(links, link.earlier, write)
+  }
+
+  prove every link in links {
+    if link.later == holder and depends_on(links, link.earlier, write) {
+      covers(links, holder, write)
+    }
+  } by {
+    link_covers(links, link)
+    if link.earlier != write { covering_is_transitive(links, holder, link.earlier, write) }
+  }
+
+  prove every chain: Chain {
+    if is_checksum_chain(chain.links, links, write, holder) {
+      any link in links {
+        link.later == holder and depends_on(links, link.earlier, write)
+      }
+    }
+  } by {
+    last = chain.links.size - 1
+    if last > 0 {
+      chain_covers(Chain { links: chain.links[..last] }, links, chain.links[last].earlier, write)
     }
   }
 }

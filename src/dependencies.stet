@@ -35,8 +35,20 @@ pub fn Dependencies.flipped(self) -> Dependencies {
   }
 }
 
-// Has an edge from each link's later event to its earlier one.
+// Its edges are just those from each link's later event to its earlier one.
+pub spec fn is_graph_of(needs: Graph, links: [Link]) -> Bool {
+  are_within(links, needs.node_count)
+    and (every link in links { needs.successors(link.later).has(link.earlier) })
+    and every event in 0..needs.node_count {
+      every earlier in needs.successors(event) {
+        any link in links { link.later == event and link.earlier == earlier }
+      }
+    }
+}
+
 pub fn graph_of(event_count: Size, links: [Link]) -> Graph {
+  claim result.node_count == event_count and is_graph_of(result, links)
+
   edges = links.map(link => (Int(link.later), Int(link.earlier)))
   Graph.from_edges(event_count, edges) else panic("a protocol's links fit in a graph")
 }

@@ -70,7 +70,22 @@ pub fn answered_yes(checksums: Dependencies, take questions: List<Question>) -> 
 
 // Sweeping up the checksums is sweeping down them once they've been flipped.
 fn swept_up(checksums: Dependencies, questions: [Question]) -> List<Question> {
-  found = swept_down(checksums.flipped(), questions.map(question => question.flipped()))
+  spec links = checksums.links
+  proved require are_checksums(links)
+  claim every question in result { questions.has(question) and question.is_yes(links) }
+  claim every question in questions {
+    if question.is_yes(links) { result.has(question) }
+  }
+
+  flipped = checksums.flipped()
+  prove every question in questions {
+    question.flipped().is_yes(flipped.links) == question.is_yes(links)
+  } by {
+    covering.covering_flips(links, flipped.links, question.holder, question.write)
+    covering.covering_flips(flipped.links, links, question.write, question.holder)
+  }
+
+  found = swept_down(flipped, questions.map(question => question.flipped()))
   found.map(question => question.flipped())
 }
 
