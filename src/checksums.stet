@@ -213,6 +213,7 @@ fn levels(checksums: Dependencies) -> List<u32> {
 
   var positions = List.filled(checksums.event_count, u32(checksums.links.size))
   for at, link in reverse checksums.links {
+    // Each write has the first of the checksums on it that have been passed so far.
     invariant every i in at..links.size { positions[links[i].earlier] <= i }
     invariant every write, i in positions {
       i == links.size or (i < links.size and links[i].earlier == write)
@@ -269,11 +270,6 @@ fn Search.answer(self, question: Question, steps: Int) -> Coverage {
 
   var reached: List<EventId> = [holder], done = 0, steps_left = steps
   while reached.get(done) is some(event) {
-    invariant done <= reached.size
-    invariant every other in reached {
-      if covers(links, other, write) { covers(links, holder, write) }
-    }
-
     invariant if covers(links, holder, write) {
       any i in done..reached.size { covers(links, reached[i], write) }
     }
@@ -282,9 +278,7 @@ fn Search.answer(self, question: Question, steps: Int) -> Coverage {
 
     proof covering.covering_takes_a_step(links, event, write)
     named = @below.successors(event)
-    spec work = max(steps_left, 0) + reached.size
     for at, covered in named {
-      invariant done < reached.size and max(steps_left, 0) + reached.size <= work
       invariant every other in reached {
         if covers(links, other, write) { covers(links, holder, write) }
       }

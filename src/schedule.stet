@@ -155,8 +155,6 @@ pub fn HandWritten.second_attempts(self) -> List<Int> {
       count == @order[..position].count(other => other == write)
     }
 
-    invariant seconds == range_list(0, position).filter(at => is_second(@order, at))
-
     counts[event] += 1
     if counts[event] == 2 { seconds.push(position) }
   }

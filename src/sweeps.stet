@@ -81,6 +81,7 @@ fn swept_up(checksums: Dependencies, questions: [Question]) -> List<Question> {
   prove every question in questions {
     question.flipped().is_yes(flipped.links) == question.is_yes(links)
   } by {
+    // Flipping neither loses a covered write nor gains one.
     covering.covering_flips(links, flipped.links, question.holder, question.write)
     covering.covering_flips(flipped.links, links, question.write, question.holder)
   }
