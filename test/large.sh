@@ -104,7 +104,7 @@ mv out revised
 expect 0 'Safe: no crash can break a requirement. It has 1,000,000 flushes, the fewest possible.' \
   check chain revised
 
-# Two chained logs that cover the same blocks. These checksums don't form trees, so they need sweeps.
+# Two chained logs that cover the same blocks. These checksums don't form trees.
 awk -v n=$((size / 30)) 'BEGIN {
   print "write d0 a0 b0\nchecksum a0 covers d0\nchecksum b0 covers d0"
   for (i = 1; i <= n; i++) {
@@ -116,6 +116,14 @@ awk -v n=$((size / 30)) 'BEGIN {
 }' > mirrored
 expect 0 '# 1 flush, the fewest possible.' plan mirrored
 expect_count $((size / 30 * 2)) '^#   d[0-9]* before'
+
+# The same logs as a tangle, whose orderings reach too far back for a search, and so need sweeps.
+awk -v n=$((size / 30)) '
+  { print }
+  END { for (i = 1; i <= n; i++) print "need d" int(i / 2) " before b" i }
+' mirrored > tangle
+expect 0 '# 1 flush, the fewest possible.' plan tangle
+expect_count $((size / 30 * 3)) '^#   d[0-9]* before'
 
 # A file that's one byte over the limit. It's sparse, so it takes no room on the disk.
 dd if=/dev/null of=huge bs=1 seek=$(((1 << 31) + 1)) 2> /dev/null
