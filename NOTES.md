@@ -37,7 +37,7 @@ None.
 - A write counts as already declared in its own line's reason, so `write a b: a` is refused. An announcement's name is an ordinary word in a reason. Any other mistake on a line is reported ahead of a reason that looks like names.
 - Input has to be UTF-8, and its lines end in LF or CR LF. Other line breaks, marks that change the text's direction and control characters but tabs are refused, even in a comment. Only the first mistake is reported.
 - The crash that's shown comes at the end of the earliest round that can lose, breaks the earliest line that it can, and lacks at most one of the writes that have been sent. So any other write that has only timed out so far is "on disk, though not flushed".
-- Huge tangles of checksums may be slow. Otherwise a million writes or attempts take seconds.
+- Tangles of checksums, as README.md describes them, may be slow. Otherwise a million writes or attempts take seconds.
 - Among the placings that rule 8 allows, a revision has the one whose first flush is latest, then its second, and so on. A flush may go inside a line. Of several flushes in a row, only the first can be kept.
 - A revision's first reason is the requirement whose stretch ends first, and each next one ends first among those that start at or after the last one's end. A hopeless order is blamed on the backward stretch that ends first. Ties go to the protocol's earliest line, and then to the first name on it.
 - A revision has the schedule's statements with one space between words, and without blank lines, comments or reasons. The counts in its heading have commas, but flush numbers and line numbers don't.

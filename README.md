@@ -154,11 +154,13 @@ The proofs assume three things about your system:
 - It has one reason for each flush. Each is one of the protocol's own requirements and wasn't dropped, and its flush is the only one in its stretch. The stretches don't overlap.
 - It calls the schedule safe as written just when no crash loses. Its number for another order is the fewest that any safe schedule can have.
 
+**Notes:** the attempts that are picked for them are exactly the second attempts of the repeated writes, in order. This claim is in src/schedule.stet.
+
 **Checked on every call:** each step of a reported cycle is one of the protocol's requirements, and the last leads back to the first. If the graph library ever found a false cycle, the program would panic and not print it.
 
 **Only tested:**
-- That your files are read as they're meant, with no requirement, attempt or flush missed.
-- The exit codes and the printed text, including a plan's schedule, every line number, and which announcements a crash lists.
+- That your files are read as they're meant, with no requirement, attempt or flush missed, and which reasons are refused.
+- The exit codes and the printed text, including a plan's schedule, the notes, every line number, which announcements a crash lists, and that a line of dropped orderings names each write once.
 - How many flushes `check` says that your schedule has, and which and how many `revise` calls kept, added or removed.
 - That a printed revision has every attempt and announcement in your order, with the flushes where they were placed. So it's also only tested that revising a revision changes no flush.
 - Which crash is shown, where a cycle begins, which of several equally good placings a revision has, and which requirements it cites.
@@ -167,6 +169,13 @@ The proofs assume three things about your system:
 On random protocols of up to six writes and three announcements, with and without writes that are sent again, the printed answers are read back and judged by a model that tries every crash, torn writes included, every shorter schedule, and every placing of flushes in a schedule's order.
 
 ## Speed
-A chain of a million writes takes about 0.6 s and 210 MB to plan, 0.8 s and 245 MB to check, and about a second and 280 MB to revise. A million attempts of one write take 0.2 s. The work is linear unless several checksums cover the same writes. Then it can be quadratic: two chained logs over the same blocks, with a million writes in all, take about 10 s, and a million writes that each cover two others at random take two minutes.
+A chain of a million writes takes about 0.6 s and 210 MB to plan, 0.8 s and 245 MB to check, and about a second and 280 MB to revise. A million attempts of one write take 0.2 s.
+
+The work is linear if no write has two checksums on it. Where some do, ordinary logs still take about a second for a million writes, and twice as long for twice as many. That goes for orderings whose two writes are a few checksums apart, and for those that share a write with many others, such as a header that every frame waits for.
+
+**A tangle can take quadratic time.** It has writes with several checksums on them, and many orderings, between many different writes, that each take a long walk through the checksums to settle. With a million writes in all:
+- If each write covers two earlier ones and waits for a third, all at random, it takes about 7 s. If those two are among the last thousand, it takes 45 s.
+- Two chained logs over the same blocks take about 12 s if each frame waits for a block halfway back to the start.
+- Two chained logs on one header, where one's frames wait for the other's, can take 10 s or more if their writes are declared in random order.
 
 Each file can be up to 2 GiB, but memory may run out sooner. An ordering takes about 65 bytes, so a protocol of one-letter names can need over 30 times its size.
