@@ -176,6 +176,7 @@ The work is linear if no write has two checksums on it. Where some do, ordinary 
 **A tangle can take quadratic time.** It has writes with several checksums on them, and many orderings, between many different writes, that each take a long walk through the checksums to settle. With a million writes in all:
 - If each write covers two earlier ones and waits for a third, all at random, it takes about 7 s. If those two are among the last thousand, it takes 45 s.
 - Two chained logs over the same blocks take about 12 s if each frame waits for a block halfway back to the start.
-- Two chained logs on one header, where one's frames wait for the other's, can take 10 s or more if their writes are declared in random order.
+
+Declaring writes in random order can also make a tangle, of two chained logs on one header where one's frames wait for the other's. Half a million such writes can take 9 s.
 
 Each file can be up to 2 GiB, but memory may run out sooner. An ordering takes about 65 bytes, so a protocol of one-letter names can need over 30 times its size.
