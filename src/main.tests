@@ -1,4 +1,4 @@
-// These tests run the real main on a simulated machine.
+// These tests run the real main on a simulated machine, and are grouped by subject.
 import random
 import server/scenarios { CommandResult, run_command, write_file }
 
@@ -7,11 +7,25 @@ const faulty_journal: [u8] = embed "../examples/journal-faulty.schedule"
 const resent_journal: [u8] = embed "../examples/journal-resent.schedule"
 const wal: [u8] = embed "../examples/wal.protocol"
 
+const looks_like_names = "this reason looks like more names, so remove the colon or reword it"
+
 fn with_tool(scene: fn()) { scenarios.run(main, autostart: false, scene) }
+
+// Runs `check` or `revise`, with the schedule on standard input.
+fn run_on(command: Str, protocol: [u8], schedule: [u8]) -> CommandResult {
+  write_file("protocol", protocol)
+  run_command("{command} protocol -", input: schedule)
+}
 
 fn refusal(message: Str) -> CommandResult {
   CommandResult { exit_code: 2, stderr: "flushes: {message}\n" }
 }
+
+fn note(line: Int, write: Str, file: Str = "-") -> Text {
+  "flushes: {file}:{line}: note: `{write}` is taken as the same bytes sent again\n"
+}
+
+// ## Files and bad input
 
 test "input that can't be used is refused, with its place" with scenarios {
   with_tool(() => {
@@ -25,6 +39,115 @@ test "input that can't be used is refused, with its place" with scenarios {
     expect run_command("plan").exit_code == 2
   })
 }
+
+test "a repeated announcement is refused" with scenarios {
+  schedule = """
+    write data descriptor metadata
+    flush
+    write commit
+    flush
+    announce fsync-done
+    announce fsync-done
+    write checkpoint
+    """
+  with_tool(() => {
+    expect run_on("check", journal, schedule) == refusal("-:6: `fsync-done` is already on line 5")
+  })
+}
+
+test "revise treats its files, bad input and cycles as check does" with scenarios {
+  (operands, exit_code) = each(
+    ("- -", 2),
+    ("absent ab", 2),
+    ("ring absent", 2),
+    ("typo ab", 2),
+    ("ring typo", 2),
+    ("ab -", 2),
+    ("ring ab", 1),
+  )
+
+  with_tool(() => {
+    write_file("ab", "write a b")
+    write_file("typo", "write a\nneed a before b")
+    write_file("ring", "write a b\nchecksum a covers b\nchecksum b covers a")
+    revised = run_command("revise {operands}")
+    expect revised == run_command("check {operands}") and Int(revised.exit_code) == exit_code
+  })
+}
+
+test "the protocol can be the file that check takes from standard input" with scenarios {
+  with_tool(() => {
+    write_file("schedule", faulty_journal)
+    expect run_command("check - schedule", input: journal)
+      == run_on("check", journal, faulty_journal)
+  })
+}
+
+test "the protocol can be the file that revise takes from standard input" with scenarios {
+  with_tool(() => {
+    write_file("schedule", faulty_journal)
+    expect run_command("revise - schedule", input: journal)
+      == run_on("revise", journal, faulty_journal)
+  })
+}
+
+// ## Reasons and comments
+
+test "a colon or a # inside a name doesn't hide the rest of its line" with scenarios {
+  (name, message) = each(
+    ("inode:7", "a name can't hold a colon, and a reason needs a space after its colon"),
+    ("page#1", "a name can't hold a `#`, and a comment needs a space before its `#`"),
+  )
+
+  protocol = "write log {name}\nannounce ok after {name} log"
+  announces_too_soon = "write {name}\nflush\nannounce ok\nwrite log"
+  with_tool(() => {
+    expect run_on("check", protocol, announces_too_soon) == refusal("protocol:1: {message}")
+  })
+}
+
+test "a colon at the end of a name doesn't hide the writes after it" with scenarios {
+  drives = "write C:\nwrite D:\nannounce ok after C: D:\n"
+  resends_a = "write a\nflush\nwrite c: a  # sent again\nwrite b\n"
+  with_tool(() => {
+    expect run_on("check", drives, "write C:\nflush\nannounce ok\nwrite D:\n")
+      == refusal("protocol:3: {looks_like_names}")
+    expect run_on("revise", "write a b c\nneed a before b\n", resends_a)
+      == refusal("-:3: {looks_like_names}")
+    expect run_command("plan -", input: "write C: D:\nannounce ok after C\n")
+      == refusal("-:1: {looks_like_names}")
+  })
+}
+
+test "a reason can be empty, be on a flush or have names among other words" with scenarios {
+  protocol = "write log page:\nneed log before page: jbd2: log repairs page\n"
+  schedule = "write log: the log\nflush: log\nwrite page:\n"
+  stdout = """
+    # As written, the schedule is safe.
+    # 1 flush, the fewest for this order: 1 kept, 0 added, 0 removed.
+    write log
+    flush  # 1, kept (line 2)
+    write page
+
+    # Why each flush remains. These don't overlap, so no two can share a flush:
+    #   flush 1: log must be durable before page begins (line 2): jbd2: log repairs page
+
+    """
+  with_tool(() => {
+    expect run_on("revise", protocol, schedule) == CommandResult { stdout }
+  })
+}
+
+test "a carriage return after a comment doesn't hide what follows it" with scenarios {
+  with_tool(() => {
+    expect run_on("check", "write a b\n# The log goes first.\rneed a before b\n", "write a b")
+      == refusal("protocol:2: there's a control character")
+    expect run_command("plan -", input: journal.replace("\n", "\r"))
+      == refusal("-:1: there's a control character")
+  })
+}
+
+// ## Cycles
 
 test "circular requirements are reported as a cycle" with scenarios {
   protocol = """
@@ -43,6 +166,8 @@ test "circular requirements are reported as a cycle" with scenarios {
     expect run_command("plan -", input: protocol) == CommandResult { exit_code: 1, stdout }
   })
 }
+
+// ## Plans
 
 test "a journal needs two flushes, and each has a reason" with scenarios {
   stdout = """
@@ -69,6 +194,8 @@ test "an empty protocol needs no flush" with scenarios {
     expect run_command("plan -") == CommandResult { stdout: "# 0 flushes, the fewest possible.\n" }
   })
 }
+
+// ## Dropped orderings
 
 test "a checksum saves a flush, and still passes a dependency on" with scenarios {
   protocol = """
@@ -100,9 +227,50 @@ test "a checksum saves a flush, and still passes a dependency on" with scenarios
   })
 }
 
-fn run_check(protocol: [u8], schedule: [u8]) -> CommandResult {
-  write_file("protocol", protocol)
-  run_command("check protocol -", input: schedule)
+test "a dropped ordering is listed once for each line that it's on" with scenarios {
+  protocol = "write a c b\nneed a c a before b\nneed a before b\nchecksum b covers a c\n"
+  stdout = """
+    # 0 flushes, the fewest possible.
+    write a c b
+
+    # Dropped, because the later write's checksum covers the earlier one:
+    #   a c before b (line 2)
+    #   a before b (line 3)
+
+    """
+  with_tool(() => {
+    expect run_command("plan -", input: protocol) == CommandResult { stdout }
+  })
+}
+
+test "a dropped ordering keeps no flush" with scenarios {
+  protocol = "write record commit\nneed record before commit\nchecksum commit covers record\n"
+  schedule = "flush\nwrite record\nflush\nwrite commit\n"
+  stdout = """
+    # As written, the schedule is safe.
+    # 0 flushes, the fewest for this order: 0 kept, 0 added, 2 removed.
+    # removed: flush (line 1)
+    write record
+    # removed: flush (line 3)
+    write commit
+
+    """
+  with_tool(() => {
+    expect run_on("revise", protocol, schedule) == CommandResult { stdout }
+  })
+}
+
+// ## Checks
+
+test "a plan checks as safe, and a spare flush is pointed out" with scenarios {
+  with_tool(() => {
+    planned = run_command("plan -", input: wal).stdout
+    safe = "Safe: no crash can break a requirement."
+    expect run_on("check", wal, planned)
+      == CommandResult { stdout: "{safe} It has 2 flushes, the fewest possible.\n" }
+    expect run_on("check", wal, "{planned}flush")
+      == CommandResult { stdout: "{safe} It has 3 flushes, where 2 would do.\n" }
+  })
 }
 
 test "a missing flush gets a losing crash" with scenarios {
@@ -119,7 +287,7 @@ test "a missing flush gets a losing crash" with scenarios {
 
     """
   with_tool(() => {
-    expect run_check(journal, faulty_journal) == CommandResult { exit_code: 1, stdout }
+    expect run_on("check", journal, faulty_journal) == CommandResult { exit_code: 1, stdout }
   })
 }
 
@@ -150,54 +318,11 @@ test "an early announcement gets a crash, traced through the checksums" with sce
 
     """
   with_tool(() => {
-    expect run_check(wal, schedule) == CommandResult { exit_code: 1, stdout }
+    expect run_on("check", wal, schedule) == CommandResult { exit_code: 1, stdout }
   })
 }
 
-test "a plan checks as safe, and a spare flush is pointed out" with scenarios {
-  with_tool(() => {
-    planned = run_command("plan -", input: wal).stdout
-    safe = "Safe: no crash can break a requirement."
-    expect run_check(wal, planned)
-      == CommandResult { stdout: "{safe} It has 2 flushes, the fewest possible.\n" }
-    expect run_check(wal, "{planned}flush")
-      == CommandResult { stdout: "{safe} It has 3 flushes, where 2 would do.\n" }
-  })
-}
-
-test "a colon or a # inside a name doesn't hide the rest of its line" with scenarios {
-  (name, message) = each(
-    ("inode:7", "a name can't hold a colon, and a reason needs a space after its colon"),
-    ("page#1", "a name can't hold a `#`, and a comment needs a space before its `#`"),
-  )
-
-  protocol = "write log {name}\nannounce ok after {name} log"
-  announces_too_soon = "write {name}\nflush\nannounce ok\nwrite log"
-  with_tool(() => {
-    expect run_check(protocol, announces_too_soon) == refusal("protocol:1: {message}")
-  })
-}
-
-test "a carriage return after a comment doesn't hide what follows it" with scenarios {
-  with_tool(() => {
-    expect run_check("write a b\n# The log goes first.\rneed a before b\n", "write a b")
-      == refusal("protocol:2: there's a control character")
-    expect run_command("plan -", input: journal.replace("\n", "\r"))
-      == refusal("-:1: there's a control character")
-  })
-}
-
-test "the protocol can be the file that check takes from standard input" with scenarios {
-  with_tool(() => {
-    write_file("schedule", faulty_journal)
-    expect run_command("check - schedule", input: journal) == run_check(journal, faulty_journal)
-  })
-}
-
-fn run_revise(protocol: [u8], schedule: [u8]) -> CommandResult {
-  write_file("protocol", protocol)
-  run_command("revise protocol -", input: schedule)
-}
+// ## Revisions
 
 test "a revision removes the flushes that aren't needed" with scenarios {
   schedule = """
@@ -232,7 +357,7 @@ test "a revision removes the flushes that aren't needed" with scenarios {
 
     """
   with_tool(() => {
-    expect run_revise(journal, schedule) == CommandResult { stdout }
+    expect run_on("revise", journal, schedule) == CommandResult { stdout }
   })
 }
 
@@ -253,7 +378,7 @@ test "a revision adds a missing flush" with scenarios {
 
     """
   with_tool(() => {
-    expect run_revise(journal, faulty_journal) == CommandResult { stdout }
+    expect run_on("revise", journal, faulty_journal) == CommandResult { stdout }
   })
 }
 
@@ -276,7 +401,7 @@ test "one flush inside a line can replace two" with scenarios {
 
     """
   with_tool(() => {
-    expect run_revise(protocol, schedule) == CommandResult { stdout }
+    expect run_on("revise", protocol, schedule) == CommandResult { stdout }
   })
 }
 
@@ -301,7 +426,7 @@ test "a revision says when another order needs fewer flushes" with scenarios {
 
     """
   with_tool(() => {
-    expect run_revise(protocol, schedule) == CommandResult { stdout }
+    expect run_on("revise", protocol, schedule) == CommandResult { stdout }
   })
 }
 
@@ -333,25 +458,12 @@ test "a flush waits for what the awaited write covers" with scenarios {
     #   flush 2: page1 must be durable before log-reset begins (line 10): the log is the only good copy
 
     """
-  with_tool(() => { expect run_revise(wal, schedule) == CommandResult { stdout } })
-}
-
-test "a dropped ordering keeps no flush" with scenarios {
-  protocol = "write record commit\nneed record before commit\nchecksum commit covers record\n"
-  schedule = "flush\nwrite record\nflush\nwrite commit\n"
-  stdout = """
-    # As written, the schedule is safe.
-    # 0 flushes, the fewest for this order: 0 kept, 0 added, 2 removed.
-    # removed: flush (line 1)
-    write record
-    # removed: flush (line 3)
-    write commit
-
-    """
   with_tool(() => {
-    expect run_revise(protocol, schedule) == CommandResult { stdout }
+    expect run_on("revise", wal, schedule) == CommandResult { stdout }
   })
 }
+
+// ## Hopeless orders
 
 test "no flush can help an announcement that's ahead of its write" with scenarios {
   schedule = """
@@ -369,7 +481,7 @@ test "no flush can help an announcement that's ahead of its write" with scenario
 
     """
   with_tool(() => {
-    expect run_revise(journal, schedule) == CommandResult { exit_code: 1, stdout }
+    expect run_on("revise", journal, schedule) == CommandResult { exit_code: 1, stdout }
   })
 }
 
@@ -391,36 +503,34 @@ test "no flush can help a write that's ahead of what the awaited one covers" wit
 
     """
   with_tool(() => {
-    expect run_revise(wal, schedule) == CommandResult { exit_code: 1, stdout }
+    expect run_on("revise", wal, schedule) == CommandResult { exit_code: 1, stdout }
   })
 }
 
-test "revise treats its files, bad input and cycles as check does" with scenarios {
-  (operands, exit_code) = each(
-    ("- -", 2),
-    ("absent ab", 2),
-    ("ring absent", 2),
-    ("typo ab", 2),
-    ("ring typo", 2),
-    ("ab -", 2),
-    ("ring ab", 1),
-  )
+test "a hopeless order gives the line of the awaited write's last attempt" with scenarios {
+  schedule = """
+    write data descriptor metadata
+    flush
+    write commit
+    flush
+    write data
+    flush
+    announce fsync-done
+    write checkpoint
+    """
+  stdout = """
+    No flush can make this order safe. The protocol says:
+      data must be durable before commit begins (line 5): a file must never show stale blocks
+    But the schedule has commit (line 3) ahead of data (line 5).
 
+    """
+  stderr = note(5, "data")
   with_tool(() => {
-    write_file("ab", "write a b")
-    write_file("typo", "write a\nneed a before b")
-    write_file("ring", "write a b\nchecksum a covers b\nchecksum b covers a")
-    revised = run_command("revise {operands}")
-    expect revised == run_command("check {operands}") and Int(revised.exit_code) == exit_code
+    expect run_on("revise", journal, schedule) == CommandResult { exit_code: 1, stdout, stderr }
   })
 }
 
-test "the protocol can be the file that revise takes from standard input" with scenarios {
-  with_tool(() => {
-    write_file("schedule", faulty_journal)
-    expect run_command("revise - schedule", input: journal) == run_revise(journal, faulty_journal)
-  })
-}
+// ## Writes that are sent again
 
 test "writes that are sent again before their flush are safe" with scenarios {
   schedule = """
@@ -436,7 +546,7 @@ test "writes that are sent again before their flush are safe" with scenarios {
   stdout = "Safe: no crash can break a requirement. It has 2 flushes, the fewest possible.\n"
   stderr = note(2, "data") + note(5, "commit")
   with_tool(() => {
-    expect run_check(journal, schedule) == CommandResult { stdout, stderr }
+    expect run_on("check", journal, schedule) == CommandResult { stdout, stderr }
   })
 }
 
@@ -456,7 +566,8 @@ test "a flush doesn't vouch for a write that's sent again after it" with scenari
     """
   stderr = note(3, "data")
   with_tool(() => {
-    expect run_check(journal, resent_journal) == CommandResult { exit_code: 1, stdout, stderr }
+    expect run_on("check", journal, resent_journal)
+      == CommandResult { exit_code: 1, stdout, stderr }
   })
 }
 
@@ -485,7 +596,7 @@ test "a write isn't yet written until its last attempt has been sent" with scena
     """
   stderr = note(5, "data")
   with_tool(() => {
-    expect run_check(journal, schedule) == CommandResult { exit_code: 1, stdout, stderr }
+    expect run_on("check", journal, schedule) == CommandResult { exit_code: 1, stdout, stderr }
   })
 }
 
@@ -517,7 +628,7 @@ test "an announcement waits for the last attempt of a covered write" with scenar
     """
   stderr = note(3, "frame1")
   with_tool(() => {
-    expect run_check(wal, schedule) == CommandResult { exit_code: 1, stdout, stderr }
+    expect run_on("check", wal, schedule) == CommandResult { exit_code: 1, stdout, stderr }
   })
 }
 
@@ -549,7 +660,7 @@ test "a revision moves a flush to after the last attempt" with scenarios {
     """
   stderr = note(3, "data")
   with_tool(() => {
-    expect run_revise(journal, schedule) == CommandResult { stdout, stderr }
+    expect run_on("revise", journal, schedule) == CommandResult { stdout, stderr }
   })
 }
 
@@ -576,86 +687,12 @@ test "a revision prints every attempt where it stood" with scenarios {
     """
   stderr = note(1, "a") + note(3, "c")
   with_tool(() => {
-    expect run_revise("write a b c\nneed a before b\n", schedule)
+    expect run_on("revise", "write a b c\nneed a before b\n", schedule)
       == CommandResult { stdout, stderr }
   })
 }
 
-test "a hopeless order gives the line of the awaited write's last attempt" with scenarios {
-  schedule = """
-    write data descriptor metadata
-    flush
-    write commit
-    flush
-    write data
-    flush
-    announce fsync-done
-    write checkpoint
-    """
-  stdout = """
-    No flush can make this order safe. The protocol says:
-      data must be durable before commit begins (line 5): a file must never show stale blocks
-    But the schedule has commit (line 3) ahead of data (line 5).
-
-    """
-  stderr = note(5, "data")
-  with_tool(() => {
-    expect run_revise(journal, schedule) == CommandResult { exit_code: 1, stdout, stderr }
-  })
-}
-
-test "a repeated announcement is refused" with scenarios {
-  schedule = """
-    write data descriptor metadata
-    flush
-    write commit
-    flush
-    announce fsync-done
-    announce fsync-done
-    write checkpoint
-    """
-  with_tool(() => {
-    expect run_check(journal, schedule) == refusal("-:6: `fsync-done` is already on line 5")
-  })
-}
-
-const looks_like_names = "this reason looks like more names, so remove the colon or reword it"
-
-test "a colon at the end of a name doesn't hide the writes after it" with scenarios {
-  drives = "write C:\nwrite D:\nannounce ok after C: D:\n"
-  resends_a = "write a\nflush\nwrite c: a  # sent again\nwrite b\n"
-  with_tool(() => {
-    expect run_check(drives, "write C:\nflush\nannounce ok\nwrite D:\n")
-      == refusal("protocol:3: {looks_like_names}")
-    expect run_revise("write a b c\nneed a before b\n", resends_a)
-      == refusal("-:3: {looks_like_names}")
-    expect run_command("plan -", input: "write C: D:\nannounce ok after C\n")
-      == refusal("-:1: {looks_like_names}")
-  })
-}
-
-test "a reason can be empty, be on a flush or have names among other words" with scenarios {
-  protocol = "write log page:\nneed log before page: jbd2: log repairs page\n"
-  schedule = "write log: the log\nflush: log\nwrite page:\n"
-  stdout = """
-    # As written, the schedule is safe.
-    # 1 flush, the fewest for this order: 1 kept, 0 added, 0 removed.
-    write log
-    flush  # 1, kept (line 2)
-    write page
-
-    # Why each flush remains. These don't overlap, so no two can share a flush:
-    #   flush 1: log must be durable before page begins (line 2): jbd2: log repairs page
-
-    """
-  with_tool(() => {
-    expect run_revise(protocol, schedule) == CommandResult { stdout }
-  })
-}
-
-fn note(line: Int, write: Str, file: Str = "-") -> Text {
-  "flushes: {file}:{line}: note: `{write}` is taken as the same bytes sent again\n"
-}
+// ## Notes on repeated writes
 
 test "a name that's reused for different contents gets a note" with scenarios {
   stdout = """
@@ -686,7 +723,7 @@ test "after ten notes, the rest get one line" with scenarios {
   stderr =
     List.filled_by(10, at => note(2, "w{at + 1}")).join("") + "flushes: -: note: and 2 more\n"
   with_tool(() => {
-    expect run_check(protocol, schedule) == CommandResult { stdout, stderr }
+    expect run_on("check", protocol, schedule) == CommandResult { stdout, stderr }
   })
 }
 
@@ -719,25 +756,9 @@ test "each write that's repeated is noted or counted, and nothing else is" (seed
   with_tool(() => {
     for need in ["", "need w0 before w1", "need w0 before w0"] {
       protocol = "write {writes.join(" ")}\nannounce ok after w0\n{need}"
-      expect run_check(protocol, "{schedule}\nflush\nannounce ok").stderr == stderr
-      expect run_revise(protocol, "{schedule}\nflush\nannounce ok").stderr == stderr
-      expect run_check(protocol, schedule) == refusal("-: the schedule leaves out `ok`")
+      expect run_on("check", protocol, "{schedule}\nflush\nannounce ok").stderr == stderr
+      expect run_on("revise", protocol, "{schedule}\nflush\nannounce ok").stderr == stderr
+      expect run_on("check", protocol, schedule) == refusal("-: the schedule leaves out `ok`")
     }
-  })
-}
-
-test "a dropped ordering is listed once for each line that it's on" with scenarios {
-  protocol = "write a c b\nneed a c a before b\nneed a before b\nchecksum b covers a c\n"
-  stdout = """
-    # 0 flushes, the fewest possible.
-    write a c b
-
-    # Dropped, because the later write's checksum covers the earlier one:
-    #   a c before b (line 2)
-    #   a before b (line 3)
-
-    """
-  with_tool(() => {
-    expect run_command("plan -", input: protocol) == CommandResult { stdout }
   })
 }
