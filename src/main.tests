@@ -7,6 +7,7 @@ const faulty_journal: [u8] = embed "../examples/journal-faulty.schedule"
 const resent_journal: [u8] = embed "../examples/journal-resent.schedule"
 const wal: [u8] = embed "../examples/wal.protocol"
 
+const log_then_page = "write log page\nneed log before page\n"
 const looks_like_names = "this reason looks like more names, so remove the colon or reword it"
 
 fn with_tool(scene: fn()) { scenarios.run(main, autostart: false, scene) }
@@ -52,6 +53,13 @@ test "a repeated announcement is refused" with scenarios {
     """
   with_tool(() => {
     expect run_on("check", journal, schedule) == refusal("-:6: `fsync-done` is already on line 5")
+  })
+}
+
+test "a repeated write doesn't stand in for one that's left out" with scenarios {
+  with_tool(() => {
+    expect run_on("check", log_then_page, "write log log\nflush\n")
+      == refusal("-: the schedule leaves out `page`")
   })
 }
 
@@ -103,6 +111,7 @@ test "a colon or a # inside a name doesn't hide the rest of its line" with scena
   announces_too_soon = "write {name}\nflush\nannounce ok\nwrite log"
   with_tool(() => {
     expect run_on("check", protocol, announces_too_soon) == refusal("protocol:1: {message}")
+    expect run_command("plan -", input: "write log\nwrite {name}\n") == refusal("-:2: {message}")
   })
 }
 
@@ -138,6 +147,30 @@ test "a reason can be empty, be on a flush or have names among other words" with
   })
 }
 
+test "a # ends a reason, and tabs, CR LF and a write's own checksum are accepted" with scenarios {
+  protocol = "write commit record erase trim\r\n"
+    + "need erase before record: see bug #123\r\n"
+    + "checksum commit covers record commit\r\n"
+    + "announce\tdone after commit\r\n"
+  stdout = """
+    # 2 flushes, the fewest possible.
+    write erase trim
+    flush  # 1
+    write commit record
+    flush  # 2
+    announce done
+
+    # Why each flush remains. These form one chain, so no two can share a flush:
+    #   flush 1: erase must be durable before record begins (line 2): see bug
+    #        and commit holds a checksum of record, and doesn't count without it (line 3)
+    #   flush 2: commit must be durable before done is announced (line 4)
+
+    """
+  with_tool(() => {
+    expect run_command("plan -", input: protocol) == CommandResult { stdout }
+  })
+}
+
 test "a carriage return after a comment doesn't hide what follows it" with scenarios {
   with_tool(() => {
     expect run_on("check", "write a b\n# The log goes first.\rneed a before b\n", "write a b")
@@ -160,6 +193,23 @@ test "circular requirements are reported as a cycle" with scenarios {
     No schedule is possible, because these requirements form a cycle:
       inode must be durable before directory begins (line 3): creating a file
       directory must be durable before inode begins (line 4): removing another
+
+    """
+  with_tool(() => {
+    expect run_command("plan -", input: protocol) == CommandResult { exit_code: 1, stdout }
+  })
+}
+
+test "a write that has to come before what its checksum covers is a cycle" with scenarios {
+  protocol = """
+    write intent data
+    need intent before data: recovery must know where to look
+    checksum intent covers data
+    """
+  stdout = """
+    No schedule is possible, because these requirements form a cycle:
+      intent must be durable before data begins (line 2): recovery must know where to look
+      intent holds a checksum of data, and doesn't count without it (line 3)
 
     """
   with_tool(() => {
@@ -270,6 +320,14 @@ test "a plan checks as safe, and a spare flush is pointed out" with scenarios {
       == CommandResult { stdout: "{safe} It has 2 flushes, the fewest possible.\n" }
     expect run_on("check", wal, "{planned}flush")
       == CommandResult { stdout: "{safe} It has 3 flushes, where 2 would do.\n" }
+  })
+}
+
+test "a flush reaches every device, whichever its reason names" with scenarios {
+  schedule = "write log: on sda\nflush: sdb\nwrite page: on sdb\nflush\n"
+  stdout = "Safe: no crash can break a requirement. It has 2 flushes, where 1 would do.\n"
+  with_tool(() => {
+    expect run_on("check", log_then_page, schedule) == CommandResult { stdout }
   })
 }
 
@@ -530,6 +588,21 @@ test "a hopeless order gives the line of the awaited write's last attempt" with 
   })
 }
 
+test "a hopeless order gives the line of the waiting write's first attempt" with scenarios {
+  schedule = "write log\nwrite page\nwrite log\nflush\nwrite page\n"
+  stdout = """
+    No flush can make this order safe. The protocol says:
+      log must be durable before page begins (line 2)
+    But the schedule has page (line 2) ahead of log (line 3).
+
+    """
+  stderr = note(3, "log") + note(5, "page")
+  with_tool(() => {
+    expect run_on("revise", log_then_page, schedule)
+      == CommandResult { exit_code: 1, stdout, stderr }
+  })
+}
+
 // ## Writes that are sent again
 
 test "writes that are sent again before their flush are safe" with scenarios {
@@ -597,6 +670,24 @@ test "a write isn't yet written until its last attempt has been sent" with scena
   stderr = note(5, "data")
   with_tool(() => {
     expect run_on("check", journal, schedule) == CommandResult { exit_code: 1, stdout, stderr }
+  })
+}
+
+test "a write begins with its first attempt" with scenarios {
+  stdout = """
+    Unsafe. The protocol says:
+      log must be durable before page begins (line 2)
+
+    Suppose the power fails just after line 2 of the schedule:
+      on disk, though not flushed: page
+      lost from the cache: log
+
+    Then page is on the disk, but log isn't.
+
+    """
+  with_tool(() => {
+    expect run_on("check", log_then_page, "write log\nwrite page\nflush\nwrite page\n")
+      == CommandResult { exit_code: 1, stdout, stderr: note(4, "page") }
   })
 }
 
@@ -712,6 +803,20 @@ test "a name that's reused for different contents gets a note" with scenarios {
     write_file("s.schedule", "write sb: dirty\nflush\nwrite sb: clean\nflush\nannounce ok\n")
     expect run_command("revise - s.schedule", input: "write sb\nannounce ok after sb\n")
       == CommandResult { stdout, stderr: note(3, "sb", "s.schedule") }
+  })
+}
+
+test "a repeated write gets a note even if the answer is a cycle" with scenarios {
+  protocol = "write a b\nchecksum a covers b\nchecksum b covers a\n"
+  stdout = """
+    No schedule is possible, because these requirements form a cycle:
+      a holds a checksum of b, and doesn't count without it (line 2)
+      b holds a checksum of a, and doesn't count without it (line 3)
+
+    """
+  with_tool(() => {
+    expect run_on("revise", protocol, "write a b\nwrite a\n")
+      == CommandResult { exit_code: 1, stdout, stderr: note(2, "a") }
   })
 }
 
