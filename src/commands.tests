@@ -3,10 +3,10 @@ import random { Rng }
 import tasks
 import ./model { Aftermath, Model, Requirement, Rule }
 
-fn sentence(world: Model, rule: Rule) -> Text {
+fn sentence(model: Model, rule: Rule) -> Text {
   text = if rule.is_checksum {
     "{rule.later} holds a checksum of {rule.earlier}, and doesn't count without it"
-  } else if world.announcements.has(rule.later) {
+  } else if model.announcements.has(rule.later) {
     "{rule.earlier} must be durable before {rule.later} is announced"
   } else {
     "{rule.earlier} must be durable before {rule.later} begins"
@@ -16,10 +16,10 @@ fn sentence(world: Model, rule: Rule) -> Text {
 }
 
 // The rules that an answer cites, in order. Each has to be one of the model's.
-fn cited(world: Model, answer: Answer) -> List<Rule> {
+fn cited(model: Model, answer: Answer) -> List<Rule> {
   lines = answer.text.lines().filter(line => line.contains(" must ") or line.contains(" holds "))
   lines.map(line => {
-    world.rules.first_where(rule => line.ends_with(" {sentence(world, rule)}"))
+    model.rules.first_where(rule => line.ends_with(" {sentence(model, rule)}"))
       else panic("no rule says {line}")
   })
 }
@@ -44,11 +44,11 @@ test "a plan is safe, shortest and explained, or else there's a real cycle" (see
   for _ in 0..10 { expect_right_plan(Model.random(edit rng)) }
 }
 
-fn expect_right_plan(world: Model) {
-  answer = plan(Protocol.parse(world.description()))
-  chain = cited(world, answer)
+fn expect_right_plan(model: Model) {
+  answer = plan(Protocol.parse(model.description()))
+  chain = cited(model, answer)
   expect is_connected(chain)
-  expect answer.is_faulty == world.is_circular()
+  expect answer.is_faulty == model.is_circular()
   if answer.is_faulty {
     expect chain[chain.size - 1].later == chain[0].earlier
     expect chain.all(rule => rule.line >= chain[0].line)
@@ -57,16 +57,16 @@ fn expect_right_plan(world: Model) {
 
   steps = printed_steps(answer)
   flushes = steps.count(step => step == "flush")
-  expect steps.filter(step => step != "flush").sorted() == world.events().sorted()
+  expect steps.filter(step => step != "flush").sorted() == model.events().sorted()
   expect answer.text.starts_with("# {flushes} flush")
-  expect world.is_safe(steps)
-  expect flushes == world.fewest_flushes()
+  expect model.is_safe(steps)
+  expect flushes == model.fewest_flushes()
   expect listed(answer, "flush  #") == List.filled_by(flushes, at => "{at + 1}")
   expect answer.text.lines().filter_map(line => line.strip_prefix("#   flush ")?.cut(':').0)
     == listed(answer, "flush  #").map(number => number[..])
 
   needless =
-    world.rules.filter(rule => not rule.is_checksum and world.covers(rule.later, rule.earlier))
+    model.rules.filter(rule => not rule.is_checksum and model.covers(rule.later, rule.earlier))
   expect chain.count(rule => not rule.is_checksum and not needless.has(rule)) == flushes
   statements = needless.group_by(rule => rule.line).map((line, group) => {
     writes = Set.of(group.map(rule => rule.earlier)).keys()
@@ -78,7 +78,7 @@ fn expect_right_plan(world: Model) {
 
 // Half of these are near misses: a planned schedule with up to two spare flushes and one step
 // moved.
-fn random_steps(world: Model, protocol: Protocol, edit rng: Rng) -> List<Text> {
+fn random_steps(model: Model, protocol: Protocol, edit rng: Rng) -> List<Text> {
   planned = plan(protocol)
   if not planned.is_faulty and rng.chance(0.5) {
     var steps = printed_steps(planned)
@@ -90,15 +90,15 @@ fn random_steps(world: Model, protocol: Protocol, edit rng: Rng) -> List<Text> {
     return steps
   }
 
-  var shuffled = world.events()
+  var shuffled = model.events()
   shuffled.grow_by(rng.below(shuffled.size + 3), "flush")
   rng.shuffle(edit shuffled)
   shuffled
 }
 
-fn statement(world: Model, step: Text) -> Text {
+fn statement(model: Model, step: Text) -> Text {
   if step == "flush" { return "flush" }
-  if world.announcements.has(step) { "announce {step}" } else { "write {step}" }
+  if model.announcements.has(step) { "announce {step}" } else { "write {step}" }
 }
 
 test "a schedule gets a crash that can happen and lose, or else its count of flushes" (seed: u64) {
@@ -114,9 +114,9 @@ test "check is right about writes that are sent again" (seed: u64) {
 }
 
 // Adds this many attempts. Most are near another of the same write, which often keeps it safe.
-fn resent(world: Model, take steps: List<Text>, repeats: Int, edit rng: Rng) -> List<Text> {
+fn resent(model: Model, take steps: List<Text>, repeats: Int, edit rng: Rng) -> List<Text> {
   for _ in 0..repeats {
-    write = rng.choice(world.writes) else break
+    write = rng.choice(model.writes) else break
     at = steps.find(write) else panic("the steps have every write")
     reach = if rng.chance(0.7) { 2 } else { steps.size }
     steps.insert(rng.between(max(at - reach, 0), min(at + 1 + reach, steps.size)), write)
@@ -125,17 +125,17 @@ fn resent(world: Model, take steps: List<Text>, repeats: Int, edit rng: Rng) -> 
   steps
 }
 
-fn expect_right_checks(world: Model, repeats: Int, edit rng: Rng) {
-  protocol = Protocol.parse(world.description())
-  fewest = if world.is_circular() { none } else { world.fewest_flushes() }
+fn expect_right_checks(model: Model, repeats: Int, edit rng: Rng) {
+  protocol = Protocol.parse(model.description())
+  fewest = if model.is_circular() { none } else { model.fewest_flushes() }
   for _ in 0..10 {
-    steps = resent(world, random_steps(world, protocol, edit rng), repeats, edit rng)
-    text = steps.map(step => statement(world, step)).join("\n")
+    steps = resent(model, random_steps(model, protocol, edit rng), repeats, edit rng)
+    text = steps.map(step => statement(model, step)).join("\n")
     answer = check(protocol, HandWritten.parse(text, protocol))
     match fewest {
       none => expect answer == plan(protocol)
-      some(count) if world.is_safe(steps) => expect answer == safe_verdict(steps, count)
-      some(_) => expect_losing_crash(world, steps, answer)
+      some(count) if model.is_safe(steps) => expect answer == safe_verdict(steps, count)
+      some(_) => expect_losing_crash(model, steps, answer)
     }
   }
 }
@@ -147,7 +147,7 @@ fn safe_verdict(steps: [Text], fewest: Int) -> Answer {
   Answer { text: "Safe: no crash can break a requirement. It has {used} {noun}, {advice}.\n" }
 }
 
-fn expect_losing_crash(world: Model, steps: [Text], answer: Answer) {
+fn expect_losing_crash(model: Model, steps: [Text], answer: Answer) {
   expect answer.is_faulty
   line = listed(answer, "Suppose the power fails just after line")[0].to_int() else panic("no line")
   done = steps[..line]
@@ -156,23 +156,23 @@ fn expect_losing_crash(world: Model, steps: [Text], answer: Answer) {
     + listed(answer, "on disk, though not flushed:")
     + listed(answer, "announced:")
   aftermath = Aftermath { whole: whole.sorted() }
-  expect world.aftermaths(done, to_come).has(aftermath)
+  expect model.aftermaths(done, to_come).has(aftermath)
 
   flushed = done[..done.find_last_where(step => step == "flush") else 0]
   not_flushed = steps[flushed.size..]
-  expect listed(answer, "flushed:") == world.writes.filter(write => not not_flushed.has(write))
+  expect listed(answer, "flushed:") == model.writes.filter(write => not not_flushed.has(write))
   expect listed(answer, "not yet written:")
-    == world.writes.filter(write => to_come.has(write) and not whole.has(write))
+    == model.writes.filter(write => to_come.has(write) and not whole.has(write))
   expect listed(answer, "lost from the cache:")
-    == world.writes.filter(write => not to_come.has(write) and not whole.has(write))
+    == model.writes.filter(write => not to_come.has(write) and not whole.has(write))
 
-  reasons = cited(world, answer)
-  expect world.is_broken(reasons[0], aftermath) and is_connected(reasons.reversed())
+  reasons = cited(model, answer)
+  expect model.is_broken(reasons[0], aftermath) and is_connected(reasons.reversed())
   missing = reasons[reasons.size - 1].earlier
   later = reasons[0].later
   expect whole.has(later) and not whole.has(missing)
   expect answer.text.ends_with(
-    if world.announcements.has(later) {
+    if model.announcements.has(later) {
       "Then {later} has been announced, but {missing} isn't on the disk.\n"
     } else {
       "Then {later} is on the disk, but {missing} isn't.\n"
@@ -180,18 +180,18 @@ fn expect_losing_crash(world: Model, steps: [Text], answer: Answer) {
   )
 
   // It's the first crash that can lose, and the simplest.
-  expect every at in 0..=flushed.size { world.at_risk(steps[..at], steps[at..]).is_empty() }
+  expect every at in 0..=flushed.size { model.at_risk(steps[..at], steps[at..]).is_empty() }
   expect line == steps.size or steps[line] == "flush"
-  expect world.at_risk(done, to_come).all(rule => rule.line >= reasons[0].line)
-  expect world.writes.all(write => whole.has(write) or not done.has(write) or write == missing)
+  expect model.at_risk(done, to_come).all(rule => rule.line >= reasons[0].line)
+  expect model.writes.all(write => whole.has(write) or not done.has(write) or write == missing)
 }
 
 // Mostly, each event comes after all that it waits for, since few shuffled orders can be made safe.
-fn random_order(world: Model, edit rng: Rng) -> List<Text> {
-  var order = world.events()
+fn random_order(model: Model, edit rng: Rng) -> List<Text> {
+  var order = model.events()
   rng.shuffle(edit order)
   for _ in 0..rng.below(30) {
-    backward = world.requirements(order).first_where(need => need.start > need.end) else break
+    backward = model.requirements(order).first_where(need => need.start > need.end) else break
     moved = order.remove(backward.end)
     order.insert(backward.start, moved)
   }
@@ -200,11 +200,11 @@ fn random_order(world: Model, edit rng: Rng) -> List<Text> {
 }
 
 // Returns a schedule's lines, some of which have several names.
-fn random_lines(world: Model, order: [Text], edit rng: Rng) -> List<Text> {
+fn random_lines(model: Model, order: [Text], edit rng: Rng) -> List<Text> {
   var lines = List<Text>()
   for name in order {
     while rng.chance(0.3) { lines.push("flush") }
-    line = statement(world, name)
+    line = statement(model, name)
     if edit lines.last() is some(last) and last.cut(' ').0 == line.cut(' ').0 and rng.chance(0.5) {
       last.add(" {name}")
     } else {
@@ -219,38 +219,38 @@ fn random_lines(world: Model, order: [Text], edit rng: Rng) -> List<Text> {
 test "a revision is the best for its order, unless no flush can help" (seed: u64) {
   var rng = random.new(seed)
   for _ in 0..3 {
-    world = Model.random(edit rng)
-    order = random_order(world, edit rng)
-    expect_right_revision(world, order, random_lines(world, order, edit rng))
+    model = Model.random(edit rng)
+    order = random_order(model, edit rng)
+    expect_right_revision(model, order, random_lines(model, order, edit rng))
   }
 }
 
 test "revise is right about writes that are sent again" (seed: u64) {
   var rng = random.new(seed)
-  world = Model.random(edit rng)
-  order = resent(world, random_order(world, edit rng), rng.between(1, 3), edit rng)
-  expect_right_revision(world, order, random_lines(world, order, edit rng))
+  model = Model.random(edit rng)
+  order = resent(model, random_order(model, edit rng), rng.between(1, 3), edit rng)
+  expect_right_revision(model, order, random_lines(model, order, edit rng))
 }
 
-fn expect_right_revision(world: Model, order: [Text], lines: [Text]) {
-  protocol = Protocol.parse(world.description())
+fn expect_right_revision(model: Model, order: [Text], lines: [Text]) {
+  protocol = Protocol.parse(model.description())
   answer = revise(protocol, HandWritten.parse(lines.join("\n"), protocol))
-  if world.is_circular() {
+  if model.is_circular() {
     expect answer == plan(protocol)
     return
   }
 
   steps = printed_steps(Answer { text: lines.join("\n") })
   own = flush_positions(steps)
-  best = world.safe_placings(order).max_by(placing => {
+  best = model.safe_placings(order).max_by(placing => {
     (-placing.size, placing.count(position => own.has(position)), placing[..])
   }) else {
-    expect answer == Answer { text: hopeless_text(world, order, lines), is_faulty: true }
+    expect answer == Answer { text: hopeless_text(model, order, lines), is_faulty: true }
     return
   }
 
   expect printed_steps(answer).filter(step => step != "flush") == order
-  text = heading(world, steps, best) + revised_lines(lines, best) + reasons_text(world, order)
+  text = heading(model, steps, best) + revised_lines(lines, best) + reasons_text(model, order)
   expect answer == Answer { text }
 
   again = revise(protocol, HandWritten.parse(answer.text, protocol))
@@ -269,12 +269,12 @@ fn flush_positions(steps: [Text]) -> List<Int> {
   positions
 }
 
-fn heading(world: Model, steps: [Text], placing: [Int]) -> Text {
+fn heading(model: Model, steps: [Text], placing: [Int]) -> Text {
   own = flush_positions(steps)
   kept = placing.count(position => own.has(position))
-  verdict = if world.is_safe(steps) { "safe" } else { "unsafe" }
+  verdict = if model.is_safe(steps) { "safe" } else { "unsafe" }
   noun = if placing.size == 1 { "flush" } else { "flushes" }
-  fewest = world.fewest_flushes()
+  fewest = model.fewest_flushes()
   "# As written, the schedule is {verdict}.\n"
     + "# {placing.size} {noun}, the fewest for this order: "
     + "{kept} kept, {placing.size - kept} added, {own.size - kept} removed.\n"
@@ -316,11 +316,11 @@ fn covered_line(order: [Text], need: Requirement, indent: Str) -> Text {
   "{indent}and so must {order[need.start]}, which {need.rule.earlier} covers\n"
 }
 
-fn reasons_text(world: Model, order: [Text]) -> Text {
-  var out = "", left = world.requirements(order), number = 0
+fn reasons_text(model: Model, order: [Text]) -> Text {
+  var out = "", left = model.requirements(order), number = 0
   while left.min_by(need => need.end) is some(reason) {
     number += 1
-    out.add("#   flush {number}: {sentence(world, reason.rule)}\n")
+    out.add("#   flush {number}: {sentence(model, reason.rule)}\n")
     out.add(covered_line(order, reason, "#     "))
     left = left.filter(need => need.start >= reason.end)
   }
@@ -329,11 +329,11 @@ fn reasons_text(world: Model, order: [Text]) -> Text {
   "\n# Why each flush remains. These don't overlap, so no two can share a flush:\n{out}"
 }
 
-fn hopeless_text(world: Model, order: [Text], lines: [Text]) -> Text {
-  blamed = world.requirements(order).filter(need => need.start > need.end).min_by(need => need.end)
+fn hopeless_text(model: Model, order: [Text], lines: [Text]) -> Text {
+  blamed = model.requirements(order).filter(need => need.start > need.end).min_by(need => need.end)
     else panic("no placing is safe, but no stretch is backward")
 
-  "No flush can make this order safe. The protocol says:\n  {sentence(world, blamed.rule)}\n"
+  "No flush can make this order safe. The protocol says:\n  {sentence(model, blamed.rule)}\n"
     + covered_line(order, blamed, "  ")
     + "But the schedule has {located(blamed.end, lines)} "
     + "ahead of {located(blamed.start, lines)}.\n"
@@ -406,14 +406,14 @@ fn stretched(text: Str, long_word: Str) -> Text {
 
 test "no answer is much longer than its protocol, whichever word is long" (seed: u64) {
   var rng = random.new(seed)
-  world = Model.random(edit rng)
-  steps = random_steps(world, Protocol.parse(world.description()), edit rng)
-  schedule = steps.map(step => statement(world, step)).join("\n")
+  model = Model.random(edit rng)
+  steps = random_steps(model, Protocol.parse(model.description()), edit rng)
+  schedule = steps.map(step => statement(model, step)).join("\n")
 
   // This is room for the sentences around the names, in a protocol of up to nine events.
   wording = 1000
-  for long_word in world.events() + ["why"] {
-    text = stretched(world.description(), long_word)
+  for long_word in model.events() + ["why"] {
+    text = stretched(model.description(), long_word)
     protocol = Protocol.parse(text)
     written = HandWritten.parse(stretched(schedule, long_word), protocol)
     expect plan(protocol).text.size <= 3 * text.size + wording

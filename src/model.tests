@@ -21,8 +21,8 @@ pub data Model {
 pub fn Model.random(edit rng: Rng) -> Model {
   var names = rng.sample(write_names, rng.between(0, write_names.size))
   rng.shuffle(edit names)
-  var world = Model {}
-  if names.is_empty() { return world }
+  var model = Model {}
+  if names.is_empty() { return model }
 
   var keywords = List.filled(rng.between(0, announcement_names.size), "announce")
   checksum_share = rng.float()
@@ -32,7 +32,7 @@ pub fn Model.random(edit rng: Rng) -> Model {
 
   rng.shuffle(edit keywords)
   is_wild = rng.chance(0.25)
-  world.declare(write_names.filter(name => names.has(name) and rng.chance(0.5)))
+  model.declare(write_names.filter(name => names.has(name) and rng.chance(0.5)))
   for keyword in keywords {
     at = rng.below(names.size)
     pool = if is_wild or keyword == "announce" { names[..] } else { names[..at] }
@@ -45,21 +45,21 @@ pub fn Model.random(edit rng: Rng) -> Model {
     }
 
     later = if keyword == "announce" {
-      announcement_names[world.announcements.size]
+      announcement_names[model.announcements.size]
     } else {
       names[at]
     }
 
-    world.state(
+    model.state(
       keyword,
       earlier,
       later,
-      if rng.chance(0.3) { ": why {world.lines.size}" } else { "" },
+      if rng.chance(0.3) { ": why {model.lines.size}" } else { "" },
     )
   }
 
-  world.declare(names)
-  world
+  model.declare(names)
+  model
 }
 
 // Declares those of these writes that are new, on a line that's blank if none are.

@@ -1,7 +1,7 @@
 import random
 import ./protocol { Link }
 
-const event_count = 10
+const attempt_count = 10
 
 // Each stretch gets the next line, from 1.
 fn numbered(ends: [(Position, Position)]) -> List<Stretch> {
@@ -12,7 +12,7 @@ fn numbered(ends: [(Position, Position)]) -> List<Stretch> {
 }
 
 fn placed(ends: [(Position, Position)], own: [Position]) -> List<Position> {
-  best(numbered(ends), own, event_count).flushes
+  best(numbered(ends), own, attempt_count).flushes
 }
 
 test "a flush goes as late as it can, unless one of the schedule's own will do" {
@@ -36,12 +36,12 @@ test "if keeping one flush would cost another that's kept, the later placing win
 
 test "of the reasons that end together, the first that's listed is given" {
   ends: List<(Position, Position)> = [(5, 8), (1, 3), (2, 8), (0, 3), (2, 3), (3, 8), (7, 8)]
-  expect best(numbered(ends), [], event_count).reasons.map(reason => reason.link.line) == [2, 1]
+  expect best(numbered(ends), [], attempt_count).reasons.map(reason => reason.link.line) == [2, 1]
 }
 
 // Tries every set of positions.
 fn slow_best(stretches: [Stretch], own: [Position]) -> List<Position> {
-  positions = List.filled_by(event_count + 1, position => u32(position))
+  positions = List.filled_by(attempt_count + 1, position => u32(position))
   all = List.filled_by(1 << positions.size, bits => positions.filter(at => (bits >> at) & 1 == 1))
   safe = all.filter(flushes => {
     stretches.all(stretch => flushes.any(flush => stretch.start < flush <= stretch.end))
@@ -55,12 +55,12 @@ test "the placing is the best of all, and each reason has its own flush" (seed: 
   var rng = random.new(seed)
   longest = rng.between(1, 5)
   stretches = numbered(List.filled_by(rng.below(12), _ => {
-    start = rng.below(event_count - 1)
-    (u32(start), u32(rng.between(start + 1, min(start + longest, event_count - 1))))
+    start = rng.below(attempt_count - 1)
+    (u32(start), u32(rng.between(start + 1, min(start + longest, attempt_count - 1))))
   }))
 
-  own = List.filled_by(rng.below(8), _ => u32(rng.between(0, event_count))).sorted()
-  found = best(stretches, own, event_count)
+  own = List.filled_by(rng.below(8), _ => u32(rng.between(0, attempt_count))).sorted()
+  found = best(stretches, own, attempt_count)
   expect found.flushes == slow_best(stretches, own)
   expect found.reasons.map(reason => found.flushes.filter(at => reason.start < at <= reason.end))
     == found.flushes.map(flush => List.filled(1, flush))
