@@ -691,6 +691,28 @@ test "a write begins with its first attempt" with scenarios {
   })
 }
 
+test "a first attempt that comes too soon can lose, however safe the last one is" with scenarios {
+  protocol = "write a b c\nneed a before b"
+  stdout = """
+    Unsafe. The protocol says:
+      a must be durable before b begins (line 2)
+
+    Suppose the power fails just after line 4 of the schedule:
+      on disk, though not flushed: b c
+      lost from the cache: a
+
+    Then b is on the disk, but a isn't.
+
+    """
+  too_soon = "write c\nflush\nwrite a b\nwrite c\nflush\nwrite b c"
+  backward = "write a c\nwrite b\nwrite a\nflush\nwrite b"
+  with_tool(() => {
+    expect run_on("check", protocol, too_soon).stdout == stdout
+    revised = run_on("revise", protocol, backward)
+    expect revised.stdout.ends_with("has b (line 2) ahead of a (line 3).\n")
+  })
+}
+
 test "an announcement waits for the last attempt of a covered write" with scenarios {
   schedule = """
     write frame1 frame2 commit
@@ -780,6 +802,13 @@ test "a revision prints every attempt where it stood" with scenarios {
   with_tool(() => {
     expect run_on("revise", "write a b c\nneed a before b\n", schedule)
       == CommandResult { stdout, stderr }
+  })
+}
+
+test "a revision can put a flush between two attempts" with scenarios {
+  with_tool(() => {
+    revised = run_on("revise", "write a b c\nneed a before b", "write a c b c b")
+    expect revised.stdout.contains("\nwrite a c\nflush  # 1, added\nwrite b c b\n")
   })
 }
 
