@@ -128,7 +128,8 @@ pub fn revise(protocol: Protocol, written: HandWritten) -> Answer {
   }
 
   claim before report.revision(_, _, found, _, _) {
-    found.is_explained() and every reason in found.reasons { is_required(reason, positions, links) }
+    found.is_explained()
+      and every witness in found.witnesses { is_required(witness, positions, links) }
   }
 
   claim before report.revision(_, _, _, was_safe, fewest) {

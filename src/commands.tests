@@ -75,10 +75,10 @@ fn expect_losing_crash(model: Model, steps: [Text], answer: Answer) {
   expect listed(answer, "lost from the cache:")
     == model.writes.filter(write => not to_come.has(write) and not whole.has(write))
 
-  reasons = cited(model, answer)
-  expect model.is_broken(reasons[0], aftermath) and is_connected(reasons.reversed())
-  missing = reasons[reasons.size - 1].earlier
-  later = reasons[0].later
+  chain = cited(model, answer)
+  expect model.is_broken(chain[0], aftermath) and is_connected(chain.reversed())
+  missing = chain[chain.size - 1].earlier
+  later = chain[0].later
   expect whole.has(later) and not whole.has(missing)
   expect answer.text.ends_with(
     if model.announcements.has(later) {
@@ -91,7 +91,7 @@ fn expect_losing_crash(model: Model, steps: [Text], answer: Answer) {
   // It's the first crash that can lose, and the simplest.
   expect every at in 0..=flushed.size { model.at_risk(steps[..at], steps[at..]).is_empty() }
   expect line == steps.size or steps[line] == "flush"
-  expect model.at_risk(done, to_come).all(rule => rule.line >= reasons[0].line)
+  expect model.at_risk(done, to_come).all(rule => rule.line >= chain[0].line)
   expect model.writes.all(write => whole.has(write) or not done.has(write) or write == missing)
 }
 

@@ -3,7 +3,8 @@
 import ./schedule { Position }
 import ./stretches { Stretch, are_served }
 
-pub data Placing { flushes: List<Position>, reasons: List<Stretch> }
+// Each flush has a witness, which is a stretch that needs it and can't share another's.
+pub data Placing { flushes: List<Position>, witnesses: List<Stretch> }
 
 pub spec fn are_rising(flushes: [Position]) -> Bool {
   every j in 0..flushes.size {
@@ -21,15 +22,15 @@ pub spec fn is_as_good(flushes: [Position], other: [Position], own: [Position]) 
     or (flushes.size == other.size and kept_count(other, own) <= kept_count(flushes, own))
 }
 
-// There's a reason for each flush, which is the only one in it, and no two reasons overlap.
+// There's a witness for each flush, which is the only one in it, and no two witnesses overlap.
 pub spec fn Placing.is_explained(self) -> Bool {
-  @reasons.size == @flushes.size and are_apart(@reasons) and every i, reason in @reasons {
-    every j, flush in @flushes { reason.holds(flush) == (i == j) }
+  @witnesses.size == @flushes.size and are_apart(@witnesses) and every i, witness in @witnesses {
+    every j, flush in @flushes { witness.holds(flush) == (i == j) }
   }
 }
 
-spec fn are_apart(reasons: [Stretch]) -> Bool {
-  every at in 1..reasons.size { reasons[at - 1].end <= reasons[at].start }
+spec fn are_apart(witnesses: [Stretch]) -> Bool {
+  every at in 1..witnesses.size { witnesses[at - 1].end <= witnesses[at].start }
 }
 
 // `own` has the positions of the schedule's flushes. Of the placings that are equally good, this
@@ -43,17 +44,17 @@ pub fn best(take stretches: List<Stretch>, own: [Position], attempt_count: Size)
     if are_served(old stretches, other) { is_as_good(result.flushes, other, own) }
   }
 
-  claim result.is_explained() and every reason in result.reasons { (old stretches).has(reason) }
+  claim result.is_explained() and every witness in result.witnesses { (old stretches).has(witness) }
 
   urgent = most_urgent(stretches)
   flushes = best_flushes(urgent, own, attempt_count)
-  reasons = find_reasons(urgent)
+  witnesses = find_witnesses(urgent)
 
-  // The reasons' ends would serve too, so there are no more flushes than reasons.
-  spec ends = reasons.map(reason => reason.end)
+  // The witnesses' ends would serve too, so there are no more flushes than witnesses.
+  spec ends = witnesses.map(witness => witness.end)
   prove are_served(urgent, ends)
-  proof each_has_one(reasons, flushes)
-  Placing { flushes, reasons }
+  proof each_has_one(witnesses, flushes)
+  Placing { flushes, witnesses }
 }
 
 // The stretch at each position starts there or later, and has room for a flush.
@@ -231,13 +232,13 @@ proof fn route_is_best(
 }
 
 // Each is the most urgent of the stretches that start where the last one ended, or later.
-fn find_reasons(urgent: [Stretch]) -> List<Stretch> {
+fn find_witnesses(urgent: [Stretch]) -> List<Stretch> {
   proved require every at, stretch in urgent { at <= stretch.start < stretch.end }
   claim terminates
-  claim are_apart(result) and every reason in result { urgent.has(reason) }
+  claim are_apart(result) and every witness in result { urgent.has(witness) }
   claim every stretch: Stretch {
     if is_in_time(urgent, stretch) {
-      any reason in result { stretch.holds(reason.end) }
+      any witness in result { stretch.holds(witness.end) }
     }
   }
 
@@ -253,34 +254,34 @@ fn find_reasons(urgent: [Stretch]) -> List<Stretch> {
 }
 
 // Stretches that don't overlap need a flush each, so if there's none to spare, each has just one.
-proof fn each_has_one(reasons: [Stretch], flushes: [Position]) {
-  require are_apart(reasons), are_rising(flushes), are_served(reasons, flushes)
-  require flushes.size <= reasons.size
-  claim reasons.size == flushes.size
-  claim every i, reason in reasons {
-    every j, flush in flushes { reason.holds(flush) == (i == j) }
+proof fn each_has_one(witnesses: [Stretch], flushes: [Position]) {
+  require are_apart(witnesses), are_rising(flushes), are_served(witnesses, flushes)
+  require flushes.size <= witnesses.size
+  claim witnesses.size == flushes.size
+  claim every i, witness in witnesses {
+    every j, flush in flushes { witness.holds(flush) == (i == j) }
   }
 
-  prove every i, reason in reasons {
+  prove every i, witness in witnesses {
     every j, flush in flushes {
-      if reason.holds(flush) { i == j }
+      if witness.holds(flush) { i == j }
     }
   } by {
-    later_have_theirs(reasons, flushes, i)
+    later_have_theirs(witnesses, flushes, i)
   }
 }
 
-// Each later reason has a later flush.
-proof fn later_have_theirs(reasons: [Stretch], flushes: [Position], at: Int) {
-  require are_apart(reasons),
+// Each later witness has a later flush.
+proof fn later_have_theirs(witnesses: [Stretch], flushes: [Position], at: Int) {
+  require are_apart(witnesses),
     are_rising(flushes),
-    are_served(reasons, flushes),
-    0 <= at < reasons.size
+    are_served(witnesses, flushes),
+    0 <= at < witnesses.size
   claim every j, flush in flushes {
-    if reasons[at].holds(flush) { flushes.size - j >= reasons.size - at }
+    if witnesses[at].holds(flush) { flushes.size - j >= witnesses.size - at }
   }
 
-  decreases reasons.size - at
+  decreases witnesses.size - at
 
-  if at + 1 < reasons.size { later_have_theirs(reasons, flushes, at + 1) }
+  if at + 1 < witnesses.size { later_have_theirs(witnesses, flushes, at + 1) }
 }

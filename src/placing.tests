@@ -34,9 +34,10 @@ test "if keeping one flush would cost another that's kept, the later placing win
   expect placed([(0, 1), (1, 3), (2, 4), (3, 5)], [2, 5]) == [1, 3, 5]
 }
 
-test "of the reasons that end together, the first that's listed is given" {
+test "of the witnesses that end together, the first that's listed is given" {
   ends: List<(Position, Position)> = [(5, 8), (1, 3), (2, 8), (0, 3), (2, 3), (3, 8), (7, 8)]
-  expect best(numbered(ends), [], attempt_count).reasons.map(reason => reason.link.line) == [2, 1]
+  expect best(numbered(ends), [], attempt_count).witnesses.map(witness => witness.link.line)
+    == [2, 1]
 }
 
 // Tries every set of positions.
@@ -51,7 +52,7 @@ fn slow_best(stretches: [Stretch], own: [Position]) -> List<Position> {
     else panic("a flush at every position is safe")
 }
 
-test "the placing is the best of all, and each reason has its own flush" (seed: u64) {
+test "the placing is the best of all, and each witness has its own flush" (seed: u64) {
   var rng = random.new(seed)
   longest = rng.between(1, 5)
   stretches = numbered(List.filled_by(rng.below(12), _ => {
@@ -62,6 +63,7 @@ test "the placing is the best of all, and each reason has its own flush" (seed: 
   own = List.filled_by(rng.below(8), _ => u32(rng.between(0, attempt_count))).sorted()
   found = best(stretches, own, attempt_count)
   expect found.flushes == slow_best(stretches, own)
-  expect found.reasons.map(reason => found.flushes.filter(at => reason.start < at <= reason.end))
-    == found.flushes.map(flush => List.filled(1, flush))
+  expect found.witnesses.map(
+    witness => found.flushes.filter(at => witness.start < at <= witness.end)
+  ) == found.flushes.map(flush => List.filled(1, flush))
 }

@@ -22,7 +22,7 @@ pub fn Link.flipped(self) -> Link { Link { ..self, earlier: @later, later: @earl
 pub type Protocol {
   pub readonly events: Map<Text, EventKind> = Map(),
   pub readonly links: List<Link> = [],
-  remarks: Map<u32, Text> = Map(),  // By line.
+  reasons: Map<u32, Text> = Map(),  // By line.
 }
   claim every link in @links { link.fits(@events.values()) }
 
@@ -38,7 +38,7 @@ pub fn Protocol.name(self, event: EventId) -> Str { @events.key_at(event) }
 pub fn Protocol.kind(self, event: EventId) -> EventKind { @events.value_at(event) }
 
 // Returns the reason that the description gives for a link, if it gives one.
-pub fn Protocol.remark(self, link: Link) -> Str? { (try @remarks.get(link.line))[..] }
+pub fn Protocol.reason(self, link: Link) -> Str? { (try @reasons.get(link.line))[..] }
 
 // Finds the event that a statement names, which has to be of this kind.
 pub fn Protocol.find(self, name: Str, kind: EventKind, statement: Statement) -> EventId {
@@ -55,8 +55,8 @@ pub fn Protocol.find(self, name: Str, kind: EventKind, statement: Statement) -> 
 
 // A colon at the end of a name, as in `after C: D:`, would pass the names after it off as a reason.
 pub fn Protocol.refuse_hidden_writes(self, statement: Statement) {
-  if statement.remark.is_empty() { return }
-  if statement.remark.words().all(word => word.ends_with(":") or @events.get(word) == :write) {
+  if statement.reason.is_empty() { return }
+  if statement.reason.words().all(word => word.ends_with(":") or @events.get(word) == :write) {
     fail statement.mistake("this reason looks like more names, so remove the colon or reword it")
   }
 }
@@ -79,7 +79,7 @@ fn Protocol.add(edit self, statement: Statement) {
   }
 
   @refuse_hidden_writes(statement)
-  if not statement.remark.is_empty() { @remarks[statement.line] = statement.remark }
+  if not statement.reason.is_empty() { @reasons[statement.line] = statement.reason }
 }
 
 fn Protocol.add_writes(edit self, statement: Statement) {

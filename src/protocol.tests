@@ -18,8 +18,8 @@ test "each statement becomes events and links" {
     Link { earlier: 1, later: 2, kind: :checksum, line: 5 },
     Link { earlier: 2, later: 3, kind: :ordering, line: 6 },
   ]
-  expect protocol.remark(protocol.links[1]) == "no stale data"
-  expect protocol.remark(protocol.links[2]) is none
+  expect protocol.reason(protocol.links[1]) == "no stale data"
+  expect protocol.reason(protocol.links[2]) is none
 }
 
 test "a long statement links every write that it names" {

@@ -117,13 +117,13 @@ pub fn revision(
 
   out.add(written.format(found.flushes, protocol))
 
-  if not found.reasons.is_empty() {
+  if not found.witnesses.is_empty() {
     out.add("\n# Why each flush remains. These don't overlap, so no two can share a flush:\n")
   }
 
-  for at, reason in found.reasons {
-    out.add("#   flush {at + 1}: {describe(protocol, reason.link)}\n")
-    if covered_start(protocol, written, reason) is some(line) { out.add("#     {line}\n") }
+  for at, witness in found.witnesses {
+    out.add("#   flush {at + 1}: {describe(protocol, witness.link)}\n")
+    if covered_start(protocol, written, witness) is some(line) { out.add("#     {line}\n") }
   }
 
   out
@@ -178,6 +178,6 @@ fn describe(protocol: Protocol, link: Link) -> Text {
   }
 
   text.add(" (line {link.line})")
-  if protocol.remark(link) is some(remark) { text.add(": {remark}") }
+  if protocol.reason(link) is some(reason) { text.add(": {reason}") }
   text
 }

@@ -5,7 +5,7 @@ import random { Rng }
 const write_names: List<Text> = ["a", "b", "c", "d", "e", "f"]
 const announcement_names: List<Text> = ["ok", "done", "acked"]
 
-pub data Rule { earlier: Text, later: Text, is_checksum: Bool, line: Int, remark: Text }
+pub data Rule { earlier: Text, later: Text, is_checksum: Bool, line: Int, reason: Text }
 
 // The names are in the order that `lines` declares them.
 pub data Model {
@@ -71,19 +71,19 @@ fn Model.declare(edit self, names: [Text]) {
   )
 }
 
-fn Model.state(edit self, keyword: Str, writes: [Text], later: Str, remark: Str) {
+fn Model.state(edit self, keyword: Str, writes: [Text], later: Str, reason: Str) {
   @declare(writes)
   if keyword == "announce" { @announcements.push(later) } else { @declare([later]) }
   @lines.push(match keyword {
-    "need" => "need {writes.join(" ")} before {later}{remark}"
-    "checksum" => "checksum {later} covers {writes.join(" ")}{remark}"
-    else => "announce {later} after {writes.join(" ")}{remark}"
+    "need" => "need {writes.join(" ")} before {later}{reason}"
+    "checksum" => "checksum {later} covers {writes.join(" ")}{reason}"
+    else => "announce {later} after {writes.join(" ")}{reason}"
   })
 
   is_checksum = keyword == "checksum"
   for earlier in writes {
     if is_checksum and earlier == later { continue }
-    @rules.push(Rule { earlier, later, is_checksum, line: @lines.size, remark })
+    @rules.push(Rule { earlier, later, is_checksum, line: @lines.size, reason })
   }
 }
 

@@ -11,7 +11,7 @@ pub fn sentence(model: Model, rule: Rule) -> Text {
     "{rule.earlier} must be durable before {rule.later} begins"
   }
 
-  "{text} (line {rule.line}){rule.remark}"
+  "{text} (line {rule.line}){rule.reason}"
 }
 
 pub fn safe_text(steps: [Text], fewest: Int) -> Text {
@@ -25,7 +25,7 @@ pub fn safe_text(steps: [Text], fewest: Int) -> Text {
 pub fn revision_text(model: Model, order: [Text], lines: [Text], placing: [Int]) -> Text {
   heading(model, steps_in(lines.join("\n")), placing)
     + revised_lines(lines, placing)
-    + reasons_text(model, order)
+    + explanation(model, order)
 }
 
 fn heading(model: Model, steps: [Text], placing: [Int]) -> Text {
@@ -70,13 +70,13 @@ fn revised_lines(lines: [Text], placing: [Int]) -> Text {
   out
 }
 
-fn reasons_text(model: Model, order: [Text]) -> Text {
+fn explanation(model: Model, order: [Text]) -> Text {
   var out = "", left = model.requirements(order), number = 0
-  while left.min_by(need => need.end) is some(reason) {
+  while left.min_by(need => need.end) is some(witness) {
     number += 1
-    out.add("#   flush {number}: {sentence(model, reason.rule)}\n")
-    out.add(covered_line(order, reason, "#     "))
-    left = left.filter(need => need.start >= reason.end)
+    out.add("#   flush {number}: {sentence(model, witness.rule)}\n")
+    out.add(covered_line(order, witness, "#     "))
+    left = left.filter(need => need.start >= witness.end)
   }
 
   if out.is_empty() { return "" }
