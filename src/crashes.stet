@@ -56,11 +56,11 @@ pub fn find(dependencies: Dependencies, kinds: [EventKind], schedule: Schedule) 
   rounds = schedule.rounds
   completion = Completion(links, rounds)
   unflushed = links.filter(link => {
-    link.kind == :ordering and completion.rounds[link.earlier] >= rounds[link.later].first
+    link.kind == :ordering and completion.times[link.earlier] >= rounds[link.later].first
   })
 
   broken = unflushed.min_by(link => (rounds[link.later].first, link.line)) else {
-    proof rules.completion_is_safe(rounds, completion.rounds, links)
+    proof rules.completion_is_safe(rounds, completion.times, links)
     return none
   }
 

@@ -55,7 +55,7 @@ pub fn plan(dependencies: Dependencies) -> Plan {
 type Placement { rounds: List<Round>, causes: List<u32> }
 
 // Whether each event after the first round has a cause among `links` that accounts for its round.
-spec fn are_explained(rounds: [Round], causes: [u32], links: [Link]) -> Bool {
+spec fn rounds_have_causes(rounds: [Round], causes: [u32], links: [Link]) -> Bool {
   causes.size == rounds.size and every event in 0..rounds.size {
     if rounds[event] > 0 {
       causes[event] < links.size
@@ -83,7 +83,7 @@ fn flushes_needed(link: Link) -> Round {
 fn place(dependencies: Dependencies) -> Placement {
   claim result.rounds.size == dependencies.event_count
   claim keeps_links(result.rounds, dependencies.links)
-  claim are_explained(result.rounds, result.causes, dependencies.links)
+  claim rounds_have_causes(result.rounds, result.causes, dependencies.links)
   claim are_earliest(result.rounds, dependencies.links)
 
   var rounds = List.filled(dependencies.event_count, u32(0))
@@ -104,7 +104,9 @@ fn place(dependencies: Dependencies) -> Placement {
 
 // Returns the links that lead from the first round to this event.
 fn Placement.chain_to(self, last: EventId, links: [Link]) -> List<Link> {
-  proved require are_explained(@rounds, @causes, links), are_in_order(links), last < @rounds.size
+  proved require rounds_have_causes(@rounds, @causes, links),
+    are_in_order(links),
+    last < @rounds.size
   claim terminates
   claim is_chain(result, links) and ordering_count(result) == @rounds[last]
 

@@ -2,15 +2,22 @@
 import ./protocol { EventId, EventKind, Protocol }
 import ./syntax { Mistake, Statement }
 
-// A round is the stretch between two flushes, numbered by how many flushes come before it. The disk
-// may reorder the writes in a round, so a schedule doesn't keep their order.
+// A round is the part of a schedule between two flushes, numbered by how many flushes come before
+// it. The disk may reorder the writes in a round, so a schedule doesn't keep their order.
 pub type Round = u32
 
-// The rounds, or the positions, of an event's first and last attempts. Any attempt may reach the
-// disk, so a write begins with its first. But a flush only vouches for its last.
-pub data Attempts { first: u32, last: u32 } where first <= last
+// How many attempts and announcements come before some point in a schedule's text. So a flush at
+// some position is just ahead of the event at that position.
+pub type Position = u32
 
-pub fn Attempts.once(at: u32) -> Attempts { Attempts { first: at, last: at } }
+// A Round or a Position, for code that works the same with either.
+pub type Time = u32
+
+// When an event has its first and last attempts. Any attempt may reach the disk, so a write begins
+// with its first. But a flush only vouches for its last.
+pub data Attempts { first: Time, last: Time } where first <= last
+
+pub fn Attempts.once(at: Time) -> Attempts { Attempts { first: at, last: at } }
 
 // `rounds` is by event.
 pub data Schedule { rounds: List<Attempts>, flush_count: Round }
@@ -61,10 +68,6 @@ pub fn Schedule.format(self, protocol: Protocol) -> Text {
 
   out
 }
-
-// How many attempts and announcements come before some point in a schedule's text. So a flush at
-// some position is just ahead of the event at that position.
-pub type Position = u32
 
 pub data Flush { position: Position, line: u32 }
 

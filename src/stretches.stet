@@ -37,8 +37,7 @@ pub fn find(dependencies: Dependencies, positions: [Attempts]) -> List<Stretch> 
     }
   }
 
-  // This treats each attempt as a round of its own.
-  starts = Completion(dependencies.links, positions).rounds
+  starts = Completion(dependencies.links, positions).times
   var stretches = List<Stretch>()
   for link in dependencies.links {
     if link.kind == :checksum { continue }
