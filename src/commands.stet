@@ -57,7 +57,6 @@ pub fn plan(protocol: Protocol) -> Answer {
 pub fn check(protocol: Protocol, written: HandWritten) -> Answer {
   spec links = protocol.links
   spec rounds = written.schedule.rounds
-  spec own = written.flushes.map(flush => flush.position)
   proved require written.schedule.places(protocol.events.size), written.orders(protocol.events.size)
   proved require written.counts_flushes()
   claim terminates
@@ -75,8 +74,8 @@ pub fn check(protocol: Protocol, written: HandWritten) -> Answer {
     shown == written and promises.is_real_loss(crash, rounds, protocol)
   }
 
-  claim before report.crash(_, _, crash) { flushed_in_time(crash, written.order, own) }
-  claim before report.safe(_, _) { attempts_wait(written.order, own, links) }
+  claim before report.crash(_, _, crash) { flushed_in_time(crash, written.order, written.flushes) }
+  claim before report.safe(_, _) { attempts_wait(written.order, written.flushes, links) }
   claim before report.safe(_, _) {
     has_every_flush(rounds, links) and announcements_wait(rounds, protocol)
   }
@@ -119,8 +118,7 @@ pub fn revise(protocol: Protocol, written: HandWritten) -> Answer {
   }
 
   claim before report.revision(_, shown, found, _, _) {
-    shown == written
-      and are_best(found.flushes, written.flushes.map(flush => flush.position), positions, links)
+    shown == written and are_best(found.flushes, written.flushes, positions, links)
   }
 
   claim before report.revision(_, _, found, _, _) {
@@ -148,7 +146,7 @@ pub fn revise(protocol: Protocol, written: HandWritten) -> Answer {
   }
 
   spec required = needs
-  found = placing.best(needs, written.flushes.map(flush => flush.position), written.order.size)
+  found = placing.best(needs, written.flushes, written.order.size)
   proof revisions.stretches_give_safety(required, found.flushes, positions, links)
   proof retries.stretches_hold_attempts(
     written, protocol.events.size, required, found.flushes, links,

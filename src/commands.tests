@@ -29,18 +29,18 @@ fn expect_right_plan(model: Model) {
   }
 
   steps = steps_in(answer.text)
-  flushes = steps.count(step => step == "flush")
+  flush_count = steps.count(step => step == "flush")
   expect steps.filter(step => step != "flush").sorted() == model.events().sorted()
-  expect answer.text.starts_with("# {flushes} flush")
+  expect answer.text.starts_with("# {flush_count} flush")
   expect model.is_safe(steps)
-  expect flushes == model.fewest_flushes()
-  expect listed(answer, "flush  #") == List.filled_by(flushes, at => "{at + 1}")
+  expect flush_count == model.fewest_flushes()
+  expect listed(answer, "flush  #") == List.filled_by(flush_count, at => "{at + 1}")
   expect answer.text.lines().filter_map(line => line.strip_prefix("#   flush ")?.cut(':').0)
     == listed(answer, "flush  #").map(number => number[..])
 
   needless =
     model.rules.filter(rule => not rule.is_checksum and model.covers(rule.later, rule.earlier))
-  expect chain.count(rule => not rule.is_checksum and not needless.has(rule)) == flushes
+  expect chain.count(rule => not rule.is_checksum and not needless.has(rule)) == flush_count
   statements = needless.group_by(rule => rule.line).map((line, group) => {
     writes = Set.of(group.map(rule => rule.earlier)).keys()
     "#   {writes.join(" ")} before {group[0].later} (line {line})\n"

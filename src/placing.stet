@@ -113,8 +113,9 @@ fn best_flushes(urgent: [Stretch], own: [Position], attempt_count: Size) -> List
     invariant every flush in flushes { flush <= position }
 
     // The flushes so far and the route from here add up to the route from the start.
-    invariant flushes.size + routes[position].flushes == routes[0].flushes
-    invariant flushes.size - kept_count(flushes, own) + routes[position].added <= routes[0].added
+    invariant flushes.size + routes[position].flush_count == routes[0].flush_count
+    invariant flushes.size - kept_count(flushes, own) + routes[position].added_count
+      <= routes[0].added_count
     decreases routes.size - position
 
     position = routes[position].next
@@ -153,30 +154,31 @@ fn latest_own(own: [Position], attempt_count: Size) -> List<Position> {
 
 // The best way to go on from some position: where the next flush goes, how many there are from that
 // one on, and how many of those aren't the schedule's own.
-type Route { next: Position = 0, flushes: u32 = 0, added: u32 = 0 }
+type Route { next: Position = 0, flush_count: u32 = 0, added_count: u32 = 0 }
 
 fn Route.is_cheaper(self, other: Route) -> Bool {
-  @flushes < other.flushes or (@flushes == other.flushes and @added < other.added)
+  @flush_count < other.flush_count
+    or (@flush_count == other.flush_count and @added_count < other.added_count)
 }
 
-spec fn Route.costs_at_most(self, flushes: Int, added: Int) -> Bool {
-  @flushes < flushes or (@flushes == flushes and @added <= added)
+spec fn Route.costs_at_most(self, flush_count: Int, added_count: Int) -> Bool {
+  @flush_count < flush_count or (@flush_count == flush_count and @added_count <= added_count)
 }
 
 // The route from this position is in time, and is the cheaper of the two that are worth trying.
 spec fn is_chosen(routes: [Route], urgent: [Stretch], latest: [Position], position: Int) -> Bool {
   route = routes.get(position) else return false
-  stretch = urgent.get(position) else return route.flushes == 0 and route.added == 0
+  stretch = urgent.get(position) else return route.flush_count == 0 and route.added_count == 0
   own = latest.get(stretch.end) else return false
   after_next = routes.get(route.next) else return false
   after_due = routes.get(stretch.end) else return false
   after_own = routes.get(own) else return false
   position < route.next <= stretch.end
-    and route.flushes == after_next.flushes + 1
-    and (route.added == after_next.added + 1
-      or (route.added == after_next.added and route.next == own))
-    and route.costs_at_most(after_due.flushes + 1, after_due.added + 1)
-    and (own <= position or route.costs_at_most(after_own.flushes + 1, after_own.added))
+    and route.flush_count == after_next.flush_count + 1
+    and (route.added_count == after_next.added_count + 1
+      or (route.added_count == after_next.added_count and route.next == own))
+    and route.costs_at_most(after_due.flush_count + 1, after_due.added_count + 1)
+    and (own <= position or route.costs_at_most(after_own.flush_count + 1, after_own.added_count))
 }
 
 spec fn are_chosen(routes: [Route], urgent: [Stretch], latest: [Position]) -> Bool {
@@ -198,8 +200,18 @@ fn best_routes(urgent: [Stretch], latest: [Position]) -> List<Route> {
 
     due = stretch.end
     own = latest[due]
-    adding = Route { next: due, flushes: routes[due].flushes + 1, added: routes[due].added + 1 }
-    keeping = Route { next: own, flushes: routes[own].flushes + 1, added: routes[own].added }
+    adding = Route {
+      next: due,
+      flush_count: routes[due].flush_count + 1,
+      added_count: routes[due].added_count + 1,
+    }
+
+    keeping = Route {
+      next: own,
+      flush_count: routes[own].flush_count + 1,
+      added_count: routes[own].added_count,
+    }
+
     routes[position] = if own > position and keeping.is_cheaper(adding) { keeping } else { adding }
   }
 

@@ -10,7 +10,7 @@ import ./stretches { Stretch }
 
 // The explanations are comments, so that the whole report can be read back as a schedule.
 pub fn plan(protocol: Protocol, found: Plan, dropped: [Link]) -> Text {
-  var out = "# {flushes(found.schedule.flush_count)}, the fewest possible.\n"
+  var out = "# {flush_count_text(found.schedule.flush_count)}, the fewest possible.\n"
   out.add(found.schedule.format(protocol))
 
   if not found.chain.is_empty() {
@@ -58,7 +58,7 @@ pub fn safe(used: Int, fewest: Int) -> Text {
     "where {fewest.with_commas()} would do"
   }
 
-  "Safe: no crash can break a requirement. It has {flushes(used)}, {verdict}.\n"
+  "Safe: no crash can break a requirement. It has {flush_count_text(used)}, {verdict}.\n"
 }
 
 pub fn crash(protocol: Protocol, written: HandWritten, found: Crash) -> Text {
@@ -103,13 +103,13 @@ pub fn revision(
   fewest: Int,
 ) -> Text {
   count = found.flushes.size
-  own = Set.of(written.flushes.map(flush => flush.position))
+  own = Set.of(written.flushes)
   kept = found.flushes.count(position => own.has(position))
   added = count - kept
   removed = written.flushes.size - kept
 
   var out = "# As written, the schedule is {if was_safe { "safe" } else { "unsafe" }}.\n"
-  out.add("# {flushes(count)}, the fewest for this order: {kept.with_commas()} kept, ")
+  out.add("# {flush_count_text(count)}, the fewest for this order: {kept.with_commas()} kept, ")
   out.add("{added.with_commas()} added, {removed.with_commas()} removed.\n")
   if fewest < count {
     out.add("# In another order, {fewest.with_commas()} would do.\n")
@@ -165,7 +165,7 @@ pub fn repeats(protocol: Protocol, written: HandWritten, file: Str) -> List<Text
   notes
 }
 
-fn flushes(count: Int) -> Text { count.with_noun("flush", "flushes") }
+fn flush_count_text(count: Int) -> Text { count.with_noun("flush", "flushes") }
 
 // Says what a link asks for, where it's stated, and why.
 fn describe(protocol: Protocol, link: Link) -> Text {

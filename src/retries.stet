@@ -47,7 +47,7 @@ pub spec fn flushed_in_time(crash: Crash, order: [EventId], flushes: [Position])
 // The flush that ends the round of a write's last attempt is ahead of all that begins later.
 pub proof fn rounds_have_flushes(written: HandWritten, event_count: Int) {
   spec rounds = written.schedule.rounds
-  spec own = written.flushes.map(flush => flush.position)
+  spec own = written.flushes
 
   require written.orders(event_count), written.counts_flushes()
 
@@ -64,7 +64,7 @@ pub proof fn own_flushes_hold_attempts(written: HandWritten, event_count: Int, l
   require written.orders(event_count),
     written.counts_flushes(),
     has_every_flush(written.schedule.rounds, links)
-  claim attempts_wait(written.order, written.flushes.map(flush => flush.position), links)
+  claim attempts_wait(written.order, written.flushes, links)
 
   rounds_have_flushes(written, event_count)
 }

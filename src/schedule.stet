@@ -69,15 +69,14 @@ pub fn Schedule.format(self, protocol: Protocol) -> Text {
   out
 }
 
-pub data Flush { position: Position, line: u32 }
-
 // A schedule that was read from text, and where everything stands there.
 pub data HandWritten {
   schedule: Schedule,
   positions: List<Attempts>,  // By event.
   order: List<EventId>,       // By position.
   lines: List<u32>,           // By position.
-  flushes: List<Flush>,
+  flushes: List<Position>,    // By the round that each ends.
+  flush_lines: List<u32>,     // In the same order.
 }
 
 // These are the first and last positions that the event has in `order`.
@@ -98,10 +97,9 @@ pub spec fn HandWritten.orders(self, event_count: Int) -> Bool {
 }
 
 // These rounds say how many of the flushes come before each of the two positions.
-spec fn Attempts.are_rounds_of(self, position: Attempts, flushes: [Flush]) -> Bool {
+spec fn Attempts.are_rounds_of(self, position: Attempts, flushes: [Position]) -> Bool {
   @last <= flushes.size and every at, flush in flushes {
-    (at < @first) == (flush.position <= position.first)
-      and (at < @last) == (flush.position <= position.last)
+    (at < @first) == (flush <= position.first) and (at < @last) == (flush <= position.last)
   }
 }
 
@@ -139,12 +137,13 @@ pub fn HandWritten.parse(text: Str, protocol: Protocol) -> HandWritten {
     order: take draft.order,
     lines: take draft.lines,
     flushes: take draft.flushes,
+    flush_lines: take draft.flush_lines,
   }
 }
 
 // Returns the line of the last event in a round, which mustn't be empty.
 pub fn HandWritten.last_line(self, round: Round) -> u32 {
-  end = if @flushes.get(round) is some(flush) { Int(flush.position) } else { @order.size }
+  end = if @flushes.get(round) is some(flush) { Int(flush) } else { @order.size }
   @lines[end - 1]
 }
 
@@ -178,12 +177,12 @@ pub fn HandWritten.format(self, flushes: [Position], protocol: Protocol) -> Text
     if is_break and position > 0 { out.add("\n") }
 
     var is_due = is_flushed
-    while @flushes.get(passed) is some(own) and own.position == position {
+    while @flushes.get(passed) is some(own) and own == position {
       out.add(
         if is_due {
-          "flush  # {placed + 1}, kept (line {own.line})\n"
+          "flush  # {placed + 1}, kept (line {@flush_lines[passed]})\n"
         } else {
-          "# removed: flush (line {own.line})\n"
+          "# removed: flush (line {@flush_lines[passed]})\n"
         }
       )
 
@@ -212,10 +211,11 @@ type Draft {
   places: List<Place?>,
   order: List<EventId> = [],
   lines: List<u32> = [],
-  flushes: List<Flush> = [],
+  flushes: List<Position> = [],
+  flush_lines: List<u32> = [],
 }
   claim every event in @order { event < @places.size }
-  claim every flush in @flushes { flush.position <= @order.size }
+  claim every flush in @flushes { flush <= @order.size }
   claim every found in @places {
     if found is some(place) { place.round.are_rounds_of(place.position, @flushes) }
   }
@@ -231,8 +231,10 @@ fn Draft.add(edit self, statement: Statement, protocol: Protocol) {
   match statement.keyword {
     "write" => @place(:write, statement, protocol)
     "announce" => @place(:announcement, statement, protocol)
-    "flush" if statement.words.is_empty() =>
-      @flushes.push(Flush { position: u32(@order.size), line: statement.line })
+    "flush" if statement.words.is_empty() => {
+      @flushes.push(u32(@order.size))
+      @flush_lines.push(statement.line)
+    }
     "flush" => fail statement.mistake("a flush covers the whole disk, so it takes no names")
     else =>
       fail statement.mistake("expected write, flush or announce, but found `{statement.keyword}`")

@@ -9,12 +9,8 @@ test "an event's round is the number of flushes before it" {
     positions: once([1, 0, 3, 2]),
     order: [1, 0, 3, 2],
     lines: [2, 3, 6, 7],
-    flushes: [
-      Flush { position: 0, line: 1 },
-      Flush { position: 2, line: 4 },
-      Flush { position: 2, line: 5 },
-      Flush { position: 4, line: 8 },
-    ],
+    flushes: [0, 2, 2, 4],
+    flush_lines: [1, 4, 5, 8],
   }
 }
 

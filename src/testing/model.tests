@@ -154,7 +154,7 @@ pub fn Model.is_safe(self, steps: [Text]) -> Bool {
 
 // Tries every safe schedule with no flush, then with one, and so on. There mustn't be a cycle.
 pub fn Model.fewest_flushes(self) -> Int {
-  var tried = Set<(List<Text>, List<Text>)>(), open: List<List<Text>> = [[]], flushes = 0
+  var tried = Set<(List<Text>, List<Text>)>(), open: List<List<Text>> = [[]], flush_count = 0
   loop {
     var flushed = List<List<Text>>()
     while open.pop() is some(steps) {
@@ -163,7 +163,7 @@ pub fn Model.fewest_flushes(self) -> Int {
         continue
       }
 
-      if left.is_empty() { return flushes }
+      if left.is_empty() { return flush_count }
 
       for name in left { open.push(steps + [name]) }
       flushed.push(steps + ["flush"])
@@ -171,7 +171,7 @@ pub fn Model.fewest_flushes(self) -> Int {
 
     if flushed.is_empty() { panic("no schedule is safe") }
     open = flushed
-    flushes += 1
+    flush_count += 1
   }
 }
 
