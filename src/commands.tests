@@ -2,6 +2,7 @@
 // examples are in main.tests and report.tests.
 import random { Rng }
 import tasks
+import ./schedule_parser
 import ./testing/generators {
   damaged, random_lines, random_order, random_steps, resent, statement, stretched,
 }
@@ -101,7 +102,7 @@ fn expect_right_checks(model: Model, repeats: Int, edit rng: Rng) {
   for _ in 0..10 {
     steps = resent(model, random_steps(model, protocol, edit rng), repeats, edit rng)
     text = steps.map(step => statement(model, step)).join("\n")
-    answer = check(protocol, HandWritten.parse(text, protocol))
+    answer = check(protocol, schedule_parser.parse(text, protocol))
     match fewest {
       none => expect answer == plan(protocol)
       some(count) if model.is_safe(steps) => expect answer
@@ -127,7 +128,7 @@ test "check is right about writes that are sent again" (seed: u64) {
 
 fn expect_right_revision(model: Model, order: [Text], lines: [Text]) {
   protocol = Protocol.parse(model.description())
-  answer = revise(protocol, HandWritten.parse(lines.join("\n"), protocol))
+  answer = revise(protocol, schedule_parser.parse(lines.join("\n"), protocol))
   if model.is_circular() {
     expect answer == plan(protocol)
     return
@@ -144,7 +145,7 @@ fn expect_right_revision(model: Model, order: [Text], lines: [Text]) {
   expect steps_in(answer.text).filter(step => step != "flush") == order
   expect answer == Answer { text: revision_text(model, order, lines, best) }
 
-  again = revise(protocol, HandWritten.parse(answer.text, protocol))
+  again = revise(protocol, schedule_parser.parse(answer.text, protocol))
   expect steps_in(again.text) == steps_in(answer.text)
   expect again.text.starts_with("# As written, the schedule is safe.\n")
   expect again.text.contains(" {best.size} kept, 0 added, 0 removed.\n")
@@ -173,8 +174,8 @@ test "damaged input gets an answer or a refusal, and no panic or hang" (position
   schedule = damaged(plan(intact).text, position, byte)
   tasks.isolated(limits: tasks.Limits { cpu: :total(1s), memory: 1 << 28 }, () => {
     _ = plan(Protocol.parse(damaged(wal, position, byte))) catch _ {}
-    _ = check(intact, HandWritten.parse(schedule, intact)) catch _ {}
-    _ = revise(intact, HandWritten.parse(schedule, intact)) catch _ {}
+    _ = check(intact, schedule_parser.parse(schedule, intact)) catch _ {}
+    _ = revise(intact, schedule_parser.parse(schedule, intact)) catch _ {}
   })
 }
 
@@ -189,7 +190,7 @@ test "no answer is much longer than its protocol, whichever word is long" (seed:
   for long_word in model.events() + ["why"] {
     text = stretched(model.description(), long_word)
     protocol = Protocol.parse(text)
-    written = HandWritten.parse(stretched(schedule, long_word), protocol)
+    written = schedule_parser.parse(stretched(schedule, long_word), protocol)
     expect plan(protocol).text.size <= 3 * text.size + wording
     expect check(protocol, written).text.size <= 3 * text.size + wording
 

@@ -1,10 +1,10 @@
 import ./protocol { Protocol }
-import ./schedule { HandWritten }
+import ./schedule_parser
 
 fn crash_in(description: Str, steps: Str) -> Crash? {
   protocol = Protocol.parse(description)
   dependencies = Dependencies(protocol.events.size, protocol.links)
-  find(dependencies, protocol.events.values(), HandWritten.parse(steps, protocol).schedule)
+  find(dependencies, protocol.events.values(), schedule_parser.parse(steps, protocol).schedule)
 }
 
 const ordered = "write a b\nneed a before b"

@@ -5,6 +5,7 @@ import ./commands { Answer }
 import ./protocol { Protocol }
 import ./report
 import ./schedule { HandWritten }
+import ./schedule_parser
 import ./syntax { Mistake }
 
 // Places as few disk flushes as a commit protocol allows, and explains each one.
@@ -48,8 +49,8 @@ fn load_both(
   }
 
   protocol = load(protocol_file, Protocol.parse)
-  written = load(schedule_file, text => HandWritten.parse(text, protocol))
-  for note in report.repeats(protocol, written, schedule_file.text()) { tell(note) }
+  written = load(schedule_file, text => schedule_parser.parse(text, protocol))
+  for note in report.repeat_notes(protocol, written, schedule_file.text()) { tell(note) }
   (protocol, written)
 }
 

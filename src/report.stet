@@ -5,6 +5,7 @@ import ./disk { Fate }
 import ./placing { Placing }
 import ./planner { Plan }
 import ./protocol { EventId, EventKind, Link, Protocol }
+import ./repeats
 import ./schedule { HandWritten }
 import ./stretches { Stretch }
 
@@ -151,8 +152,8 @@ fn covered_start(protocol: Protocol, written: HandWritten, stretch: Stretch) -> 
 const max_notes = 10
 
 // A name that's reused for different contents looks just like a retry, so each is pointed out.
-pub fn repeats(protocol: Protocol, written: HandWritten, file: Str) -> List<Text> {
-  seconds = written.second_attempts()
+pub fn repeat_notes(protocol: Protocol, written: HandWritten, file: Str) -> List<Text> {
+  seconds = repeats.second_attempts(written)
   var notes = seconds.first_items(max_notes).map(position => {
     name = protocol.name(written.order[position])
     "{file}:{written.lines[position]}: note: `{name}` is taken as the same bytes sent again"

@@ -1,4 +1,5 @@
 import ./commands
+import ./schedule_parser
 
 // ## Long lists, numbers and names
 
@@ -8,7 +9,8 @@ test "a plan and a crash name every write of a wide round" {
   protocol = Protocol.parse("write a {writes}\nannounce ok after a")
   expect commands.plan(protocol).text.contains("\nwrite a {writes}\n")
 
-  answer = commands.check(protocol, HandWritten.parse("write a {writes}\nannounce ok", protocol))
+  answer =
+    commands.check(protocol, schedule_parser.parse("write a {writes}\nannounce ok", protocol))
   expect answer.text.contains("on disk, though not flushed: {writes}\n")
 }
 
@@ -16,7 +18,7 @@ test "a safe verdict gives both of its numbers in full" {
   chain = List.filled_by(1000, id => "write w{id + 1}\nneed w{id} before w{id + 1}").join("\n")
   protocol = Protocol.parse("write w0\n{chain}")
   answer =
-    commands.check(protocol, HandWritten.parse("{commands.plan(protocol).text}flush", protocol))
+    commands.check(protocol, schedule_parser.parse("{commands.plan(protocol).text}flush", protocol))
   expect answer.text.ends_with("It has 1,001 flushes, where 1,000 would do.\n")
 }
 

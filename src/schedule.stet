@@ -1,6 +1,5 @@
 // A schedule, and its text.
-import ./protocol { EventId, EventKind, Protocol }
-import ./syntax { Mistake, Statement }
+import ./protocol { EventId, Protocol }
 
 // A round is the part of a schedule between two flushes, numbered by how many flushes come before
 // it. The disk may reorder the writes in a round, so a schedule doesn't keep their order.
@@ -80,7 +79,7 @@ pub data HandWritten {
 }
 
 // These are the first and last positions that the event has in `order`.
-spec fn Attempts.are_of(self, event: Int, order: [EventId]) -> Bool {
+pub spec fn Attempts.are_of(self, event: Int, order: [EventId]) -> Bool {
   @last < order.size
     and order[@first] == event
     and order[@last] == event
@@ -97,7 +96,7 @@ pub spec fn HandWritten.orders(self, event_count: Int) -> Bool {
 }
 
 // These rounds say how many of the flushes come before each of the two positions.
-spec fn Attempts.are_rounds_of(self, position: Attempts, flushes: [Position]) -> Bool {
+pub spec fn Attempts.are_rounds_of(self, position: Attempts, flushes: [Position]) -> Bool {
   @last <= flushes.size and every at, flush in flushes {
     (at < @first) == (flush <= position.first) and (at < @last) == (flush <= position.last)
   }
@@ -109,63 +108,10 @@ pub spec fn HandWritten.counts_flushes(self) -> Bool {
     and every event, round in @schedule.rounds { round.are_rounds_of(@positions[event], @flushes) }
 }
 
-// Reads a schedule, which has to have all of the protocol's events, and can only repeat writes.
-pub fn HandWritten.parse(text: Str, protocol: Protocol) -> HandWritten {
-  claim if succeeds { result.schedule.places(protocol.events.size) }
-  claim if succeeds {
-    result.orders(protocol.events.size) and result.counts_flushes()
-  }
-
-  var draft = Draft { places: List.filled(protocol.events.size, none) }
-  syntax.each_statement(text, statement => draft.add(statement, protocol))
-
-  var rounds = List<Attempts>(), positions = List<Attempts>()
-  for event, found in draft.places {
-    place = found else fail Mistake {
-      line: none,
-      message: "the schedule leaves out `{protocol.name(u32(event))}`",
-    }
-
-    rounds.push(place.round)
-    positions.push(place.position)
-  }
-
-  schedule = Schedule { rounds, flush_count: u32(draft.flushes.size) }
-  HandWritten {
-    schedule,
-    positions,
-    order: take draft.order,
-    lines: take draft.lines,
-    flushes: take draft.flushes,
-    flush_lines: take draft.flush_lines,
-  }
-}
-
 // Returns the line of the last event in a round, which mustn't be empty.
 pub fn HandWritten.last_line(self, round: Round) -> u32 {
   end = if @flushes.get(round) is some(flush) { Int(flush) } else { @order.size }
   @lines[end - 1]
-}
-
-// Returns the position of each repeated write's second attempt, in order.
-pub fn HandWritten.second_attempts(self) -> List<Int> {
-  claim result == range_list(0, @order.size).filter(position => is_second(@order, position))
-
-  var counts = List.filled(@positions.size, u32(0)), seconds = List<Int>()
-  for position, event in @order {
-    invariant every write, count in counts {
-      count == @order[..position].count(other => other == write)
-    }
-
-    counts[event] += 1
-    if counts[event] == 2 { seconds.push(position) }
-  }
-
-  seconds
-}
-
-spec fn is_second(order: [EventId], position: Int) -> Bool {
-  order.get(position) is some(event) and order[..position].count(other => other == event) == 1
 }
 
 // Prints the schedule's statements with flushes at these rising positions, in place of its own.
@@ -203,63 +149,4 @@ pub fn HandWritten.format(self, flushes: [Position], protocol: Protocol) -> Text
 
 fn HandWritten.is_between_lines(self, position: Int) -> Bool {
   position == 0 or position == @order.size or @lines[position - 1] != @lines[position]
-}
-
-type Place { round: Attempts, position: Attempts }
-
-type Draft {
-  places: List<Place?>,
-  order: List<EventId> = [],
-  lines: List<u32> = [],
-  flushes: List<Position> = [],
-  flush_lines: List<u32> = [],
-}
-  claim every event in @order { event < @places.size }
-  claim every flush in @flushes { flush <= @order.size }
-  claim every found in @places {
-    if found is some(place) { place.round.are_rounds_of(place.position, @flushes) }
-  }
-  claim every event, found in @places {
-    if found is some(place) {
-      place.position.are_of(event, @order)
-    } else {
-      every other in @order { other != event }
-    }
-  }
-
-fn Draft.add(edit self, statement: Statement, protocol: Protocol) {
-  match statement.keyword {
-    "write" => @place(:write, statement, protocol)
-    "announce" => @place(:announcement, statement, protocol)
-    "flush" if statement.words.is_empty() => {
-      @flushes.push(u32(@order.size))
-      @flush_lines.push(statement.line)
-    }
-    "flush" => fail statement.mistake("a flush covers the whole disk, so it takes no names")
-    else =>
-      fail statement.mistake("expected write, flush or announce, but found `{statement.keyword}`")
-  }
-}
-
-fn Draft.place(edit self, kind: EventKind, statement: Statement, protocol: Protocol) {
-  if statement.words.is_empty() { fail statement.mistake("expected `{kind.keyword} NAME...`") }
-  for name in statement.words {
-    event = protocol.find(name, kind, statement)
-    round = u32(@flushes.size)
-    position = u32(@order.size)
-    @places[event] = match @places[event] {
-      none => Place { round: Attempts.once(round), position: Attempts.once(position) }
-      some(place) if kind == :write => Place {
-        round: Attempts { ..place.round, last: round },
-        position: Attempts { ..place.position, last: position },
-      }
-      some(place) =>
-        fail statement.mistake("`{name}` is already on line {@lines[place.position.first]}")
-    }
-
-    @order.push(event)
-    @lines.push(statement.line)
-  }
-
-  protocol.refuse_hidden_writes(statement)
 }

@@ -1,9 +1,9 @@
 import ./protocol { Protocol }
-import ./schedule { HandWritten }
+import ./schedule_parser
 
 fn stretches_of(statements: Str, order: Str) -> List<Stretch> {
   protocol = Protocol.parse("write a b c d\n{statements}")
-  written = HandWritten.parse("write {order}", protocol)
+  written = schedule_parser.parse("write {order}", protocol)
   find(Dependencies(protocol.events.size, protocol.links), written.positions)
 }
 

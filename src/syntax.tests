@@ -1,6 +1,6 @@
 // Both parsers have to read all that a person sees in the text, or else refuse it.
 import ./protocol { Protocol }
-import ./schedule { HandWritten }
+import ./schedule_parser
 
 // Names with each one or two visible ASCII characters in the middle.
 fn odd_names() -> List<Text> {
@@ -28,7 +28,7 @@ test "no statement takes an undeclared name for the one that it begins with" {
       expect Protocol.parse("write z a\n{start} {name}") fails Mistake { line: 2, .. }
     }
 
-    expect HandWritten.parse("write z {name}", protocol) fails Mistake { line: 1, .. }
+    expect schedule_parser.parse("write z {name}", protocol) fails Mistake { line: 1, .. }
   }
 }
 
@@ -68,9 +68,9 @@ test "wherever colons fall in a schedule's statement, it keeps every attempt or 
   protocol = Protocol.parse(declared)
   start = "write a b é\nannounce ok"
   statement = each("write a a", "write é b a")
-  whole = HandWritten.parse("{start}\n{statement}", protocol)
+  whole = schedule_parser.parse("{start}\n{statement}", protocol)
   for line in with_colons(statement) {
-    written = HandWritten.parse("{start}\n{line}# note", protocol) catch mistake {
+    written = schedule_parser.parse("{start}\n{line}# note", protocol) catch mistake {
       expect mistake.line == 3
       continue
     }
@@ -95,7 +95,7 @@ table Word     | text: Str | is_like_name: Bool {
 type Reason = List<Word> where it.size <= 3
 
 fn first_mistake(protocol: Str, schedule: Str) -> Mistake? {
-  _ = HandWritten.parse(schedule, Protocol.parse(protocol)) catch mistake { return mistake }
+  _ = schedule_parser.parse(schedule, Protocol.parse(protocol)) catch mistake { return mistake }
   none
 }
 
@@ -166,7 +166,7 @@ test "whatever looks like a line of a schedule is read as one, or is refused" {
   protocol = Protocol.parse(statements)
   ending = each(Break.all)
   for text in interrupted("write a b\nflush\nannounce ok", ending) {
-    written = HandWritten.parse(text, protocol) catch _ {
+    written = schedule_parser.parse(text, protocol) catch _ {
       expect ending is not :line_feed | :cr_lf
       continue
     }
