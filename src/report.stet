@@ -1,4 +1,5 @@
 // Puts the answers into words.
+import ./changes { Change }
 import ./crashes { Crash }
 import ./dependencies { Cycle }
 import ./disk { Fate }
@@ -6,13 +7,13 @@ import ./placing { Placing }
 import ./planner { Plan }
 import ./protocol { EventId, EventKind, Link, Protocol }
 import ./repeats
-import ./schedule { HandWritten }
+import ./schedule { HandWritten, Schedule }
 import ./stretches { Stretch }
 
 // The explanations are comments, so that the whole report can be read back as a schedule.
 pub fn plan(protocol: Protocol, found: Plan, dropped: [Link]) -> Text {
   var out = "# {flush_count_text(found.schedule.flush_count)}, the fewest possible.\n"
-  out.add(found.schedule.format(protocol))
+  out.add(planned_schedule(protocol, found.schedule))
 
   if not found.chain.is_empty() {
     out.add("\n# Why each flush remains. These form one chain, so no two can share a flush:\n")
@@ -41,6 +42,27 @@ pub fn plan(protocol: Protocol, found: Plan, dropped: [Link]) -> Text {
     }
 
     out.add(" before {protocol.name(group[0].later)} (line {group[0].line})\n")
+  }
+
+  out
+}
+
+// The schedule mustn't repeat a write.
+fn planned_schedule(protocol: Protocol, schedule: Schedule) -> Text {
+  var out = ""
+  for round, events in schedule.groups() {
+    if round > 0 { out.add("flush  # {round}\n") }
+
+    // Announcements go first, so that nobody waits for writes that they don't need.
+    var writes = ""
+    for event in events {
+      match protocol.kind(event) {
+        :announcement => out.add("announce {protocol.name(event)}\n")
+        :write => writes.add(" {protocol.name(event)}")
+      }
+    }
+
+    if not writes.is_empty() { out.add("write{writes}\n") }
   }
 
   out
@@ -104,10 +126,10 @@ pub fn revision(
   fewest: Int,
 ) -> Text {
   count = found.flushes.size
-  own = Set.of(written.flushes)
-  kept = found.flushes.count(position => own.has(position))
-  added = count - kept
-  removed = written.flushes.size - kept
+  flush_changes = changes.between(written, found.flushes)
+  kept = flush_changes.count(change => change.kind is :kept(_))
+  added = flush_changes.count(change => change.kind is :added)
+  removed = flush_changes.count(change => change.kind is :removed(_))
 
   var out = "# As written, the schedule is {if was_safe { "safe" } else { "unsafe" }}.\n"
   out.add("# {flush_count_text(count)}, the fewest for this order: {kept.with_commas()} kept, ")
@@ -116,7 +138,7 @@ pub fn revision(
     out.add("# In another order, {fewest.with_commas()} would do.\n")
   }
 
-  out.add(written.format(found.flushes, protocol))
+  out.add(revised_schedule(protocol, written, flush_changes))
 
   if not found.witnesses.is_empty() {
     out.add("\n# Why each flush remains. These don't overlap, so no two can share a flush:\n")
@@ -128,6 +150,33 @@ pub fn revision(
   }
 
   out
+}
+
+fn revised_schedule(protocol: Protocol, written: HandWritten, flush_changes: [Change]) -> Text {
+  var out = "", start = 0, number = 0
+  for change in flush_changes {
+    add_statements(edit out, protocol, written, start, change.position)
+    start = change.position
+    if change.kind is not :removed(_) { number += 1 }
+    match change.kind {
+      :kept(line) => out.add("flush  # {number}, kept (line {line})\n")
+      :added => out.add("flush  # {number}, added\n")
+      :removed(line) => out.add("# removed: flush (line {line})\n")
+    }
+  }
+
+  add_statements(edit out, protocol, written, start, written.order.size)
+  out
+}
+
+// Prints the events at the positions from `start` up to `end`. Those that shared a line still do.
+fn add_statements(edit out: Text, protocol: Protocol, written: HandWritten, start: Int, end: Int) {
+  lines = written.lines[start..end]
+  for at, event in written.order[start..end] {
+    if lines.get(at - 1) != lines[at] { out.add(protocol.kind(event).keyword) }
+    out.add(" {protocol.name(event)}")
+    if lines.get(at + 1) != lines[at] { out.add("\n") }
+  }
 }
 
 pub fn hopeless(protocol: Protocol, written: HandWritten, stretch: Stretch) -> Text {

@@ -1,5 +1,5 @@
-// A schedule, and its text.
-import ./protocol { EventId, Protocol }
+// Schedules, and the rounds and positions that say where things stand in them.
+import ./protocol { EventId }
 
 // A round is the part of a schedule between two flushes, numbered by how many flushes come before
 // it. The disk may reorder the writes in a round, so a schedule doesn't keep their order.
@@ -47,27 +47,6 @@ pub fn Schedule.groups(self) -> List<List<EventId>> {
   groups
 }
 
-// Prints a schedule that repeats nothing, such as a plan.
-pub fn Schedule.format(self, protocol: Protocol) -> Text {
-  var out = ""
-  for round, events in @groups() {
-    if round > 0 { out.add("flush  # {round}\n") }
-
-    // Announcements go first, so that nobody waits for writes that they don't need.
-    var writes = ""
-    for event in events {
-      match protocol.kind(event) {
-        :announcement => out.add("announce {protocol.name(event)}\n")
-        :write => writes.add(" {protocol.name(event)}")
-      }
-    }
-
-    if not writes.is_empty() { out.add("write{writes}\n") }
-  }
-
-  out
-}
-
 // A schedule that was read from text, and where everything stands there.
 pub data HandWritten {
   schedule: Schedule,
@@ -112,41 +91,4 @@ pub spec fn HandWritten.counts_flushes(self) -> Bool {
 pub fn HandWritten.last_line(self, round: Round) -> u32 {
   end = if @flushes.get(round) is some(flush) { Int(flush) } else { @order.size }
   @lines[end - 1]
-}
-
-// Prints the schedule's statements with flushes at these rising positions, in place of its own.
-pub fn HandWritten.format(self, flushes: [Position], protocol: Protocol) -> Text {
-  var out = "", placed = 0, passed = 0
-  for position in 0..=@order.size {
-    is_flushed = flushes.get(placed) is some(next) and next == position
-    is_break = is_flushed or @is_between_lines(position)
-    if is_break and position > 0 { out.add("\n") }
-
-    var is_due = is_flushed
-    while @flushes.get(passed) is some(own) and own == position {
-      out.add(
-        if is_due {
-          "flush  # {placed + 1}, kept (line {@flush_lines[passed]})\n"
-        } else {
-          "# removed: flush (line {@flush_lines[passed]})\n"
-        }
-      )
-
-      is_due = false
-      passed += 1
-    }
-
-    if is_due { out.add("flush  # {placed + 1}, added\n") }
-    if is_flushed { placed += 1 }
-
-    event = @order.get(position) else break
-    if is_break { out.add(protocol.kind(event).keyword) }
-    out.add(" {protocol.name(event)}")
-  }
-
-  out
-}
-
-fn HandWritten.is_between_lines(self, position: Int) -> Bool {
-  position == 0 or position == @order.size or @lines[position - 1] != @lines[position]
 }
