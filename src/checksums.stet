@@ -5,13 +5,13 @@
 // time on a log whose checksums are chained. So an index answers in constant time wherever the
 // checksums form trees. A short search answers for writes that are near each other, and the
 // questions that are still open are answered by sweeps over all the checksums.
-import graph { Graph }
-import ./covering { covers, depends_on, is_needless }
-import ./dependencies { Cycle, Dependencies, is_graph_of }
-import ./protocol { EventId, Link }
-import ./rules { are_checksums, are_in_order, are_within, is_cycle }
-import ./spans { Span }
-import ./sweeps { Question, Tally }
+import ./coverage/indexes { Index, index_is_right }
+import ./coverage/searches { Search }
+import ./covering { is_needless }
+import ./dependencies { Cycle, Dependencies }
+import ./protocol { Link }
+import ./rules { are_checksums, is_cycle }
+import ./coverage/sweeps { Question, Tally }
 
 // A search's steps are far slower than a sweep's. This keeps the time that's lost on searches that
 // give up to a few percent of what the sweeps take.
@@ -143,165 +143,4 @@ fn answered_yes(
 
   questions.truncate(open_count)
   sweeps.answered_yes(checksums, questions) + found
-}
-
-// Each covered write takes its first holder as its parent, which makes a forest.
-type Index {
-  subtrees: List<Span>,  // A write's span contains just the spans of the writes below it.
-  hulls: List<Span>,  // A write's hull contains the hull of all that it covers, and maybe others.
-  outside_forest: Set<(EventId, EventId)>,  // The other holders, each with the write it covers.
-  levels: List<u32>,  // No write has a higher level than its holders.
-}
-
-spec fn Index.describes(self, links: [Link]) -> Bool {
-  are_in_order(links)
-    and (every holder, outer in @subtrees {
-      every write, inner in @subtrees {
-        if holder != write and outer.contains(inner) { covers(links, holder, write) }
-      }
-    })
-    and (every pair in @outside_forest { covers(links, pair.0, pair.1) })
-    and hulls_nest(@hulls, links)
-    and covering.rises(@levels.map(level => Int(level)), links)
-}
-
-spec fn hulls_nest(hulls: [Span], links: [Link]) -> Bool {
-  are_within(links, hulls.size)
-    and every link in links { hulls[link.later].contains(hulls[link.earlier]) }
-}
-
-type Coverage = yes | no | maybe
-
-fn Index.new(checksums: Dependencies) -> Index {
-  proved require are_checksums(checksums.links)
-  claim result.describes(checksums.links)
-
-  var has_parent = List.filled(checksums.event_count, false)
-  var outside_forest = Set<(EventId, EventId)>()
-  var branches = List<Link>()
-  for at, link in checksums.links {
-    invariant every branch in branches { checksums.links[..at].has(branch) }
-    invariant every pair in outside_forest { covers(checksums.links, pair.0, pair.1) }
-
-    proof covering.link_covers(checksums.links, link)
-    if not has_parent[link.earlier] {
-      has_parent[link.earlier] = true
-      branches.push(link)
-    } else {
-      outside_forest.add((link.later, link.earlier))
-    }
-  }
-
-  subtrees = spans.nested(has_parent, branches)
-  proof covering.covering_is_kept(branches, checksums.links)
-
-  var hulls = copy subtrees
-  for at, link in checksums.links {
-    invariant hulls.size == checksums.event_count and hulls_nest(hulls, checksums.links[..at])
-
-    hulls[link.later] = hulls[link.later].joined(hulls[link.earlier])
-  }
-
-  Index { subtrees, hulls, outside_forest, levels: levels(checksums) }
-}
-
-// A write's level is the position of the first checksum on it, or the end if there's none.
-fn levels(checksums: Dependencies) -> List<u32> {
-  spec links = checksums.links
-  claim result.size == checksums.event_count
-  claim every link in links { result[link.earlier] <= result[link.later] }
-
-  var positions = List.filled(checksums.event_count, u32(checksums.links.size))
-  for at, link in reverse checksums.links {
-    // Each write has the first of the checksums on it that have been passed so far.
-    invariant every i in at..links.size { positions[links[i].earlier] <= i }
-    invariant every write, i in positions {
-      i == links.size or (i < links.size and links[i].earlier == write)
-    }
-
-    positions[link.earlier] = u32(at)
-  }
-
-  positions
-}
-
-fn Index.covers(self, holder: EventId, write: EventId) -> Coverage {
-  if holder == write or not @hulls[holder].contains(@hulls[write]) { return :no }
-  if @subtrees[holder].contains(@subtrees[write]) { return :yes }
-  if @levels[holder] < @levels[write] { return :no }
-  if @outside_forest.has((holder, write)) { :yes } else { :maybe }
-}
-
-// An index never gives a wrong yes or no.
-proof fn index_is_right(index: Index, links: [Link], holder: EventId, write: EventId) {
-  require index.describes(links)
-  claim if index.covers(holder, write) returns :yes { covers(links, holder, write) }
-  claim if index.covers(holder, write) returns :no { not covers(links, holder, write) }
-
-  covering.nothing_covers_itself(links, write)
-  if covers(links, holder, write) {
-    covering.covering_rises(index.hulls.map(hull => -Int(hull.start)), links, holder, write)
-    covering.covering_rises(index.hulls.map(hull => Int(hull.end)), links, holder, write)
-  }
-}
-
-// `below` leads from each holder to the writes that its checksum names.
-type Search { index: read Index, below: Graph, links: ProofOnly<List<Link>> }
-  claim are_checksums(@links) and @index.describes(@links) and is_graph_of(@below, @links)
-
-fn Search.new(checksums: Dependencies, index: Index) -> Search {
-  proved require are_checksums(checksums.links), index.describes(checksums.links)
-  claim result.links == checksums.links
-
-  below = dependencies.graph_of(checksums.event_count, checksums.links)
-  Search { index, below, links: proof_only(checksums.links) }
-}
-
-// Looks down from the holder, nearest first, wherever the index doesn't rule the write out. It
-// gives up rather than follow more than `steps` checksums.
-fn Search.answer(self, question: Question, steps: Int) -> Coverage {
-  spec links = @links
-  claim if result == :yes { question.is_yes(links) }
-  claim if result == :no { not question.is_yes(links) }
-
-  Question { holder, write, .. } = question
-  if holder == write { return :yes }
-  if steps == 0 { return :maybe }
-
-  var reached: List<EventId> = [holder], done = 0, steps_left = steps
-  while reached.get(done) is some(event) {
-    invariant if covers(links, holder, write) {
-      any i in done..reached.size { covers(links, reached[i], write) }
-    }
-
-    decreases max(steps_left, 0) + reached.size - done
-
-    proof covering.covering_takes_a_step(links, event, write)
-    named = @below.successors(event)
-    for at, covered in named {
-      invariant every other in reached {
-        if covers(links, other, write) { covers(links, holder, write) }
-      }
-
-      invariant if covers(links, holder, write) {
-        (any i in done + 1..reached.size { covers(links, reached[i], write) })
-          or any i in at..named.size { depends_on(links, named[i], write) }
-      }
-
-      if steps_left <= 0 { return :maybe }
-      steps_left -= 1
-      if covered == write { return :yes }
-
-      proof index_is_right(@index, links, covered, write)
-      match @index.covers(covered, write) {
-        :yes => return :yes
-        :no => {}
-        :maybe => reached.push(covered)
-      }
-    }
-
-    done += 1
-  }
-
-  :no
 }

@@ -1,6 +1,7 @@
 import random
+import ./coverage/indexes { Coverage }
 import ./dependencies { Cycle }
-import ./protocol { Protocol }
+import ./protocol { EventId, Protocol }
 
 fn dropped(statements: Str) -> List<Text> {
   protocol = Protocol.parse("write a b c d\n{statements}")

@@ -1,10 +1,10 @@
 // Finds out whether holders cover writes, for any tangle of checksums. It gives each of 64 holders
 // a bit, and passes the bits down all the checksums in one sweep. Where many holders ask about
 // the same write, such as a log's header, that write gets the bit instead, and passes it up.
-import ./covering { covers, depends_on }
-import ./dependencies { Dependencies }
-import ./protocol { EventId, Link }
-import ./rules { are_checksums }
+import ../covering { covers, depends_on }
+import ../dependencies { Dependencies }
+import ../protocol { EventId, Link }
+import ../rules { are_checksums }
 
 // Asks whether `holder` covers `write`, for the ordering at `link_at`.
 pub data Question { holder: EventId, write: EventId, link_at: Size }

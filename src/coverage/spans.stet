@@ -1,8 +1,8 @@
 // Numbers a forest of checksums, so that comparing two writes' spans says whether one is below the
 // other.
-import ./covering { covers }
-import ./protocol { Link }
-import ./rules { are_checksums, are_in_order, are_within }
+import ../covering { covers }
+import ../protocol { Link }
+import ../rules { are_checksums, are_in_order, are_within }
 
 pub data Span { start: u32, end: u32 }
 
