@@ -94,10 +94,9 @@ spec fn asks_about(question: Question, links: [Link]) -> Bool {
     and link.kind == :ordering
     and question.holder == link.later
     and question.write == link.earlier
-    and question.holder != question.write
 }
 
-// Returns the questions whose holder is their write or covers it.
+// Returns the questions whose holder covers their write.
 fn answered_yes(
   checksums: Dependencies,
   index: Index,
@@ -131,7 +130,7 @@ fn answered_yes(
 
     question = questions[at]
     steps = tally.share_of_sweep(checksums, question) / sweep_steps_per_search_step
-    match search.answer(question, steps) {
+    match search.covers(question.holder, question.write, steps) {
       :yes => found.push(question)
       :no => {}
       :maybe => {

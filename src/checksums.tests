@@ -87,15 +87,10 @@ test "a search gives the plain closure's answer, unless it runs out of steps" {
   search = Search(checksums, index)
   for holder in tangle.ids {
     for write in tangle.ids {
-      question = Question { holder, write, link_at: 0 }
-      expected: Coverage = if holder == write or tangle.below[holder].has(write) {
-        :yes
-      } else {
-        :no
-      }
+      expected: Coverage = if tangle.below[holder].has(write) { :yes } else { :no }
 
-      expect search.answer(question, 1_000_000) == expected
-      expect every steps in 0..4 { [expected, :maybe].has(search.answer(question, steps)) }
+      expect search.covers(holder, write, 1_000_000) == expected
+      expect every steps in 0..4 { [expected, :maybe].has(search.covers(holder, write, steps)) }
     }
   }
 }

@@ -6,6 +6,7 @@ import ../protocol { EventId, Link }
 import ../rules { are_checksums, are_in_order, are_within }
 import ./spans { Span }
 
+// Whether a holder covers a write, directly or through other checksums. No write covers itself.
 pub type Coverage = yes | no | maybe
 
 // Each covered write takes its first holder as its parent, which makes a forest.

@@ -5,7 +5,6 @@ import ../dependencies { Dependencies, is_graph_of }
 import ../protocol { EventId, Link }
 import ../rules { are_checksums }
 import ./indexes { Coverage, Index, index_is_right }
-import ./sweeps { Question }
 
 // `below` leads from each holder to the writes that its checksum names.
 pub type Search { index: read Index, below: Graph, pub readonly links: ProofOnly<List<Link>> }
@@ -21,13 +20,13 @@ pub fn Search.new(checksums: Dependencies, index: Index) -> Search {
 
 // Looks down from the holder, nearest first, wherever the index doesn't rule the write out. It
 // gives up rather than follow more than `steps` checksums.
-pub fn Search.answer(self, question: Question, steps: Int) -> Coverage {
+pub fn Search.covers(self, holder: EventId, write: EventId, steps: Int) -> Coverage {
   spec links = @links
-  claim if result == :yes { question.is_yes(links) }
-  claim if result == :no { not question.is_yes(links) }
+  claim if result == :yes { covers(links, holder, write) }
+  claim if result == :no { not covers(links, holder, write) }
 
-  Question { holder, write, .. } = question
-  if holder == write { return :yes }
+  proof covering.nothing_covers_itself(links, write)
+  if holder == write { return :no }
   if steps == 0 { return :maybe }
 
   var reached: List<EventId> = [holder], done = 0, steps_left = steps

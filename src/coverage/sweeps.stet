@@ -7,9 +7,9 @@ import ../protocol { EventId, Link }
 import ../rules { are_checksums }
 
 // Asks whether `holder` covers `write`, for the ordering at `link_at`.
-pub data Question { holder: EventId, write: EventId, link_at: Size }
+pub data Question { holder: EventId, write: EventId, link_at: Size } where holder != write
 
-pub spec fn Question.is_yes(self, links: [Link]) -> Bool { depends_on(links, @holder, @write) }
+pub spec fn Question.is_yes(self, links: [Link]) -> Bool { covers(links, @holder, @write) }
 
 fn Question.flipped(self) -> Question { Question { ..self, holder: @write, write: @holder } }
 
@@ -51,7 +51,7 @@ fn Tally.is_worth_flipping(self, questions: [Question]) -> Bool {
   2 * split < @as_holder.count(count => count > 0).ceil_div(64)
 }
 
-// Returns the questions whose holder is their write or covers it.
+// Returns the questions whose holder covers their write.
 pub fn answered_yes(checksums: Dependencies, take questions: List<Question>) -> List<Question> {
   spec links = checksums.links
   proved require are_checksums(links)
