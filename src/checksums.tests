@@ -1,5 +1,6 @@
 import random
-import ./coverage/indexes { Coverage }
+import ./coverage/indexes { Coverage, Index }
+import ./coverage/searches { Search }
 import ./dependencies { Cycle }
 import ./protocol { EventId, Protocol }
 

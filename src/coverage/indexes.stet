@@ -68,6 +68,11 @@ pub fn Index.new(checksums: Dependencies) -> Index {
 }
 
 // A write's level is the position of the first checksum on it, or the end if there's none.
+//
+// Any number that never falls from a write to its holder would be right. This one doesn't, since in
+// dependency order the checksums that a write holds come before those on it. And unlike a depth, it
+// differs for every covered write. So it rules out more pairs, and stops a search as soon as that
+// has passed the write that it's looking for.
 fn levels(checksums: Dependencies) -> List<u32> {
   spec links = checksums.links
   claim result.size == checksums.event_count

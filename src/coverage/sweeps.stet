@@ -1,10 +1,13 @@
-// Finds out whether holders cover writes, for any tangle of checksums. It gives each of 64 holders
-// a bit, and passes the bits down all the checksums in one sweep. Where many holders ask about
-// the same write, such as a log's header, that write gets the bit instead, and passes it up.
+// Finds out whether holders cover writes, for any tangle of checksums. It gives each of a batch of
+// holders a bit, and passes the bits down all the checksums in one sweep. Or it gives the bits to
+// the writes, and passes them up.
 import ../covering { covers, depends_on }
 import ../dependencies { Dependencies }
 import ../protocol { EventId, Link }
 import ../rules { are_checksums }
+
+// How many holders share a sweep. Each needs one bit of a u64.
+pub const batch_size = 64
 
 // Asks whether `holder` covers `write`, for the ordering at `link_at`.
 pub data Question { holder: EventId, write: EventId, link_at: Size } where holder != write
@@ -13,84 +16,8 @@ pub spec fn Question.is_yes(self, links: [Link]) -> Bool { covers(links, @holder
 
 fn Question.flipped(self) -> Question { Question { ..self, holder: @write, write: @holder } }
 
-// How many questions each event has a part in, and so how many its bit would answer.
-pub type Tally { as_holder: List<u32>, as_write: List<u32> }
-
-pub fn Tally.new(event_count: Size, questions: [Question]) -> Tally {
-  var as_holder = List.filled(event_count, u32(0)), as_write = List.filled(event_count, u32(0))
-  for question in questions {
-    as_holder[question.holder] += 1
-    as_write[question.write] += 1
-  }
-
-  Tally { as_holder, as_write }
-}
-
-// About how many of a sweep's steps are taken for this question's sake.
-pub fn Tally.share_of_sweep(self, checksums: Dependencies, question: Question) -> Int {
-  sharing_bit = Int(max(@as_holder[question.holder], @as_write[question.write]))
-  (checksums.event_count + checksums.links.size) / (64 * sharing_bit)
-}
-
-fn Tally.favors_write(self, question: Question) -> Bool {
-  @as_write[question.write] > @as_holder[question.holder]
-}
-
-// Whether giving bits to the favored writes would save more than half of the sweeps.
-fn Tally.is_worth_flipping(self, questions: [Question]) -> Bool {
-  var goes_up = List.filled(@as_write.size, false), goes_down = List.filled(@as_holder.size, false)
-  for question in questions {
-    if @favors_write(question) {
-      goes_up[question.write] = true
-    } else {
-      goes_down[question.holder] = true
-    }
-  }
-
-  split = [goes_up, goes_down].sum(events => events.count(goes => goes).ceil_div(64))
-  2 * split < @as_holder.count(count => count > 0).ceil_div(64)
-}
-
-// Returns the questions whose holder covers their write.
-pub fn answered_yes(checksums: Dependencies, take questions: List<Question>) -> List<Question> {
-  spec links = checksums.links
-  proved require are_checksums(links)
-  claim every question in result { (old questions).has(question) and question.is_yes(links) }
-  claim every question in old questions {
-    if question.is_yes(links) { result.has(question) }
-  }
-
-  tally = Tally(checksums.event_count, questions)
-  if not tally.is_worth_flipping(questions) { return swept_down(checksums, questions) }
-
-  down = questions.filter(question => not tally.favors_write(question))
-  up = questions.filter(question => tally.favors_write(question))
-  swept_down(checksums, down) + swept_up(checksums, up)
-}
-
-// Sweeping up the checksums is sweeping down them once they've been flipped.
-fn swept_up(checksums: Dependencies, questions: [Question]) -> List<Question> {
-  spec links = checksums.links
-  proved require are_checksums(links)
-  claim every question in result { questions.has(question) and question.is_yes(links) }
-  claim every question in questions {
-    if question.is_yes(links) { result.has(question) }
-  }
-
-  flipped = checksums.flipped()
-  prove every question in questions {
-    question.flipped().is_yes(flipped.links) == question.is_yes(links)
-  } by {
-    // Flipping neither loses a covered write nor gains one.
-    covering.covering_flips(links, flipped.links, question.holder, question.write)
-    covering.covering_flips(flipped.links, links, question.write, question.holder)
-  }
-
-  found = swept_down(flipped, questions.map(question => question.flipped()))
-  found.map(question => question.flipped())
-}
-
-fn swept_down(checksums: Dependencies, take questions: List<Question>) -> List<Question> {
+// Returns the questions whose holder covers their write, with a sweep for each batch of holders.
+pub fn swept_down(checksums: Dependencies, take questions: List<Question>) -> List<Question> {
   spec links = checksums.links
   proved require are_checksums(links)
   claim every question in result { (old questions).has(question) and question.is_yes(links) }
@@ -113,20 +40,48 @@ fn swept_down(checksums: Dependencies, take questions: List<Question>) -> List<Q
       }
     }
 
-    // Between sweeps, the bits are right for the rest of this batch of 64.
-    invariant at % 64 == 0 or every i in at..min(at - at % 64 + 64, by_holder.size) {
-      marks(bits, i % 64, by_holder[i][0].holder, links)
-    }
+    // Between sweeps, the bits are right for the rest of this batch.
+    invariant at % batch_size == 0
+      or every i in at..min(at - at % batch_size + batch_size, by_holder.size) {
+        marks(bits, i % batch_size, by_holder[i][0].holder, links)
+      }
 
-    bit = at % 64
+    bit = at % batch_size
     if bit == 0 {
-      sweep(checksums, by_holder[at..].first_items(64).map(next => next[0].holder), edit bits)
+      sweep(
+        checksums,
+        by_holder[at..].first_items(batch_size).map(next => next[0].holder),
+        edit bits,
+      )
     }
 
     covered.append(group.filter(question => (bits[question.write] >> bit) & 1 == 1))
   }
 
   covered
+}
+
+// Returns the same questions, with a sweep for each batch of writes. Sweeping up the checksums is
+// sweeping down them once they've been flipped.
+pub fn swept_up(checksums: Dependencies, questions: [Question]) -> List<Question> {
+  spec links = checksums.links
+  proved require are_checksums(links)
+  claim every question in result { questions.has(question) and question.is_yes(links) }
+  claim every question in questions {
+    if question.is_yes(links) { result.has(question) }
+  }
+
+  flipped = checksums.flipped()
+  prove every question in questions {
+    question.flipped().is_yes(flipped.links) == question.is_yes(links)
+  } by {
+    // Flipping neither loses a covered write nor gains one.
+    covering.covering_flips(links, flipped.links, question.holder, question.write)
+    covering.covering_flips(flipped.links, links, question.write, question.holder)
+  }
+
+  found = swept_down(flipped, questions.map(question => question.flipped()))
+  found.map(question => question.flipped())
 }
 
 // This bit is set for just the writes that the holder depends on.
@@ -139,7 +94,9 @@ spec fn marks(bits: [u64], bit: Int, holder: EventId, links: [Link]) -> Bool {
 // Sets each write's bits to say which of the holders depend on it.
 fn sweep(checksums: Dependencies, holders: [EventId], edit bits: [u64]) {
   spec links = checksums.links
-  proved require are_checksums(links), bits.size == checksums.event_count, holders.size <= 64
+  proved require are_checksums(links),
+    bits.size == checksums.event_count,
+    holders.size <= batch_size
   claim every bit, holder in holders { marks(bits, bit, holder, links) }
 
   bits.fill(0)
@@ -155,7 +112,7 @@ fn sweep(checksums: Dependencies, holders: [EventId], edit bits: [u64]) {
     }
 
     invariant every i in at..links.size {
-      every k in 0..64 {
+      every k in 0..batch_size {
         if has_bit(bits[links[i].later], k) { has_bit(bits[links[i].earlier], k) }
       }
     }
