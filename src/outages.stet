@@ -50,16 +50,18 @@ pub spec fn never_loses(rounds: [Attempts], links: [Link]) -> Bool {
   }
 }
 
-// Each ordering that no checksum makes unnecessary has a flush between its two ends, and so has
-// each write that its earlier end covers.
-pub spec fn has_every_flush(rounds: [Attempts], links: [Link]) -> Bool {
-  are_within(links, rounds.size) and every link in links {
-    if link.kind == :ordering and not is_needless(links, link) {
-      every write, round in rounds {
-        if depends_on(links, link.earlier, write) { round.last < rounds[link.later].first }
-      }
+// If this is an ordering that no checksum makes unnecessary, it has a flush between its two ends,
+// and so has each write that its earlier end covers.
+pub spec fn has_its_flush(link: Link, rounds: [Attempts], links: [Link]) -> Bool {
+  if link.kind == :ordering and not is_needless(links, link) {
+    link.later < rounds.size and every write, round in rounds {
+      if depends_on(links, link.earlier, write) { round.last < rounds[link.later].first }
     }
   }
+}
+
+pub spec fn has_every_flush(rounds: [Attempts], links: [Link]) -> Bool {
+  are_within(links, rounds.size) and every link in links { has_its_flush(link, rounds, links) }
 }
 
 // Those flushes are enough, even for the orderings that were dropped.
@@ -89,13 +91,7 @@ pub proof fn loss_needs_flushes(rounds: [Attempts], links: [Link]) {
   require are_within(links, rounds.size), never_loses(rounds, links)
   claim has_every_flush(rounds, links)
 
-  prove every link in links {
-    if link.kind == :ordering and not is_needless(links, link) {
-      every write, round in rounds {
-        if depends_on(links, link.earlier, write) { round.last < rounds[link.later].first }
-      }
-    }
-  } by {
+  prove every link in links { has_its_flush(link, rounds, links) } by {
     last = rounds[link.later].first
     traces = rounds.map(round => if round.last < last {
       Trace.whole
@@ -117,35 +113,22 @@ pub proof fn safe_has_every_flush(rounds: [Attempts], kept: [Link], links: [Link
   require is_pruned(kept, links), are_within(links, rounds.size), is_safe(rounds, kept)
   claim has_every_flush(rounds, links)
 
-  prove every link in links {
-    if link.kind == :ordering and not is_needless(links, link) {
-      every write, round in rounds {
-        if depends_on(links, link.earlier, write) { round.last < rounds[link.later].first }
-      }
-    }
-  } by {
-    prove every write, round in rounds {
-      if depends_on(links, link.earlier, write) { round.last < rounds[link.later].first }
-    } by {
-      safe_flushes(rounds, kept, link, write)
-    }
+  prove every link in links { has_its_flush(link, rounds, links) } by {
+    safe_has_its_flush(link, rounds, kept, links)
   }
 }
 
-proof fn safe_flushes(rounds: [Attempts], links: [Link], link: Link, write: Int) {
-  require is_safe(rounds, links), links.has(link), link.kind == :ordering
-  require depends_on(links, link.earlier, write)
-  claim write < rounds.size
-    and link.later < rounds.size
-    and rounds[write].last < rounds[link.later].first
+// The link is a chain by itself, and also ends one from each write that its earlier end covers.
+proof fn safe_has_its_flush(link: Link, rounds: [Attempts], kept: [Link], links: [Link]) {
+  require is_pruned(kept, links), is_safe(rounds, kept), links.has(link)
+  claim has_its_flush(link, rounds, links)
 
-  rules.chain_is_flushed(Chain { links: [link] }, links, rounds)
+  if link.kind == :checksum or is_needless(links, link) { return }
+  rules.chain_is_flushed(Chain { links: [link] }, kept, rounds)
   prove every chain: Chain {
-    if is_checksum_chain(chain.links, links, write, link.earlier) {
-      write < rounds.size and rounds[write].last < rounds[link.later].first
-    }
+    if is_chain(chain.links + [link], kept) { is_flushed(chain.links + [link], rounds) }
   } by {
-    rules.chain_is_flushed(Chain { links: chain.links + [link] }, links, rounds)
+    rules.chain_is_flushed(Chain { links: chain.links + [link] }, kept, rounds)
   }
 }
 
