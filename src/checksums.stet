@@ -1,10 +1,10 @@
 // Finds the orderings that checksums make unnecessary. Recovery ignores a write unless all that its
 // checksum covers is intact, so it needn't wait for those writes, or for what they cover in turn.
 import ./coverage/strategy
-import ./covering { is_needless }
+import ./covering
 import ./dependencies { Cycle, Dependencies }
 import ./protocol { Link }
-import ./rules { is_cycle }
+import ./terms/promises { is_cycle, is_needless }
 
 // Both lists keep the description's order.
 pub data Pruned { kept: List<Link>, dropped: List<Link> }

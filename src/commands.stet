@@ -1,19 +1,24 @@
 // The commands, from parsed input to a finished answer.
+import ./answers
 import ./checksums
-import ./covering { is_circular, is_needless, is_pruned }
+import ./covering
 import ./crashes { Crash }
 import ./dependencies { Cycle, Dependencies }
-import ./outages { has_every_flush, never_loses }
+import ./outages
 import ./placing
 import ./planner
-import ./promises { announcements_wait, explains, is_fewest, is_sound }
 import ./protocol { Link, Protocol }
 import ./report
-import ./retries { attempts_wait, flushed_in_time }
-import ./revisions { are_best, is_hopeless, is_required }
-import ./rules { is_cycle }
+import ./retries
+import ./revisions
 import ./schedule { HandWritten, Schedule }
 import ./stretches
+import ./terms/promises {
+  announcements_wait, are_best, attempts_wait, explains, flushed_in_time, has_every_flush,
+  is_circular, is_cycle, is_fewest, is_hopeless, is_needless, is_real_loss, is_required, is_sound,
+  never_loses,
+}
+import ./terms/steps { is_pruned }
 
 // An answer is faulty if it reports a cycle, a losing crash or an order that no flush can help.
 pub data Answer { text: Text, is_faulty: Bool = false }
@@ -49,8 +54,8 @@ pub fn plan(protocol: Protocol) -> Answer {
   }
 
   found = planner.plan(dependencies)
-  proof promises.plan_is_best(found.schedule, dependencies.links, protocol)
-  proof promises.flushes_hold_announcements(found.schedule.rounds, protocol)
+  proof answers.plan_is_best(found.schedule, dependencies.links, protocol)
+  proof answers.flushes_hold_announcements(found.schedule.rounds, protocol)
   Answer { text: report.plan(protocol, found, dropped) }
 }
 
@@ -71,7 +76,7 @@ pub fn check(protocol: Protocol, written: HandWritten) -> Answer {
 
   claim before report.cycle(_, cycle) { is_cycle(cycle.links, links) }
   claim before report.crash(_, shown, crash) {
-    shown == written and promises.is_real_loss(crash, rounds, protocol)
+    shown == written and is_real_loss(crash, rounds, protocol)
   }
 
   claim before report.crash(_, _, crash) { flushed_in_time(crash, written.order, written.flushes) }
@@ -93,7 +98,7 @@ pub fn check(protocol: Protocol, written: HandWritten) -> Answer {
     return Answer { text: report.crash(protocol, written, crash), is_faulty: true }
   }
 
-  proof promises.flushes_hold_announcements(rounds, protocol)
+  proof answers.flushes_hold_announcements(rounds, protocol)
   proof retries.own_flushes_hold_attempts(written, protocol.events.size, links)
   Answer { text: report.safe(written.schedule.flush_count, fewest_flushes(protocol, dependencies)) }
 }
@@ -163,13 +168,13 @@ fn find_crash(protocol: Protocol, dependencies: Dependencies, schedule: Schedule
   proved require is_pruned(dependencies.links, links)
   claim (result is none) == never_loses(rounds, links)
   claim if result is some(crash) {
-    promises.is_real_loss(crash, rounds, protocol)
+    is_real_loss(crash, rounds, protocol)
   } else {
     has_every_flush(rounds, links)
   }
 
   if crashes.find(dependencies, protocol.events.values(), schedule) is some(crash) {
-    proof promises.crash_is_real(crash, rounds, dependencies.links, protocol)
+    proof answers.crash_is_real(crash, rounds, dependencies.links, protocol)
     return crash
   }
 
@@ -185,7 +190,7 @@ fn fewest_flushes(protocol: Protocol, dependencies: Dependencies) -> Int {
   claim is_fewest(result, protocol)
 
   best = planner.plan(dependencies).schedule
-  proof promises.plan_is_best(best, dependencies.links, protocol)
+  proof answers.plan_is_best(best, dependencies.links, protocol)
   best.flush_count
 }
 

@@ -1,9 +1,10 @@
 // Finds when a write can first count, which is once all that its checksum covers has been issued.
 // The times are rounds in the search for a crash, and positions in a revision.
-import ./covering { covers, depends_on }
+import ./covering
 import ./protocol { EventId, Link }
-import ./rules { are_in_order, are_within, is_chain }
 import ./schedule { Attempts, Time }
+import ./terms/promises { are_within, covers, depends_on, is_chain, is_last }
+import ./terms/steps { are_in_order, leads_back }
 
 // The time by which each write, and all that its checksum covers, has had its last attempt. If
 // that's after the write's own last, its cause is the position of the checksum link that delays it.
@@ -30,14 +31,6 @@ spec fn follows_checksums(times: [Time], links: [Link]) -> Bool {
   are_within(links, times.size) and every link in links {
     if link.kind == :checksum { times[link.earlier] <= times[link.later] }
   }
-}
-
-// This is the last attempt of the write itself or of one that it covers, whichever is latest.
-pub spec fn is_last(time: Int, write: Int, links: [Link], issued: [Attempts]) -> Bool {
-  (any part in 0..issued.size { depends_on(links, write, part) and issued[part].last == time })
-    and every part in 0..issued.size {
-      if depends_on(links, write, part) { issued[part].last <= time }
-    }
 }
 
 pub fn Completion.new(links: [Link], issued: [Attempts]) -> Completion {
@@ -116,7 +109,7 @@ pub fn Completion.unflushed_part(
   while issued[write].last < issued[broken.later].first {
     invariant 0 <= at <= broken_at and links[at].earlier == write
     invariant @times[write] >= issued[broken.later].first
-    invariant rules.leads_back(checksums, links, broken.earlier, write)
+    invariant leads_back(checksums, links, broken.earlier, write)
 
     spec at = Int(@causes[write])
     cause = links[@causes[write]]

@@ -1,42 +1,10 @@
-// What a checksum covers, as the claims use it. None of this is built into the program.
+// Lemmas about what a checksum covers.
 import ./protocol { Link }
-import ./rules { Chain, are_checksums, are_flipped, are_in_order, is_chain, is_cycle }
-
-// The holder's checksum covers the write, directly or through other checksums.
-pub spec fn covers(links: [Link], holder: Int, write: Int) -> Bool {
-  opaque
-  any chain: Chain { is_checksum_chain(chain.links, links, write, holder) }
+import ./terms/promises {
+  Chain, are_checksums, covers, depends_on, is_chain, is_checksum_chain, is_circular, is_cycle,
+  is_needless,
 }
-
-pub spec fn is_checksum_chain(chain: [Link], links: [Link], first: Int, last: Int) -> Bool {
-  is_chain(chain, links)
-    and chain.size > 0
-    and chain[0].earlier == first
-    and chain[chain.size - 1].later == last
-    and are_checksums(chain)
-}
-
-// Recovery ignores the holder unless this write is intact.
-pub spec fn depends_on(links: [Link], holder: Int, write: Int) -> Bool {
-  holder == write or covers(links, holder, write)
-}
-
-// A checksum makes this ordering unnecessary.
-pub spec fn is_needless(links: [Link], link: Link) -> Bool {
-  link.kind == :ordering and covers(links, link.later, link.earlier)
-}
-
-// `kept` has all the links but the needless ones, in any order.
-pub spec fn is_pruned(kept: [Link], links: [Link]) -> Bool {
-  (every link in kept { links.has(link) and not is_needless(links, link) })
-    and every link in links { kept.has(link) or is_needless(links, link) }
-}
-
-pub spec fn has_checksums_of(links: [Link], others: [Link]) -> Bool {
-  every link in others {
-    if link.kind == :checksum { links.has(link) }
-  }
-}
+import ./terms/steps { are_flipped, are_in_order, has_checksums_of, is_pruned, rises }
 
 pub proof fn chain_covers(chain: Chain, links: [Link], holder: Int, write: Int) {
   require is_checksum_chain(chain.links, links, write, holder)
@@ -122,17 +90,6 @@ pub proof fn covering_takes_a_step(links: [Link], holder: Int, write: Int) {
   }
 }
 
-// No checksum link leads to a lower level.
-pub spec fn rises(levels: [Int], links: [Link]) -> Bool {
-  every link in links {
-    if link.kind == :checksum {
-      link.earlier < levels.size
-        and link.later < levels.size
-        and levels[link.earlier] <= levels[link.later]
-    }
-  }
-}
-
 // What holds across each checksum holds across a chain of them.
 pub proof fn covering_rises(levels: [Int], links: [Link], holder: Int, write: Int) {
   require rises(levels, links), covers(links, holder, write)
@@ -155,11 +112,6 @@ proof fn chain_rises(levels: [Int], links: [Link], chain: [Link], at: Int) {
     and levels[chain[0].earlier] <= levels[chain[at].later]
 
   if at > 0 { chain_rises(levels, links, chain, at - 1) }
-}
-
-// Some requirements form a cycle.
-pub spec fn is_circular(links: [Link]) -> Bool {
-  any chain: Chain { is_cycle(chain.links, links) }
 }
 
 pub proof fn cycles_are_circular(links: [Link]) {

@@ -2,10 +2,11 @@
 import ./completion { Completion }
 import ./dependencies { Dependencies }
 import ./disk { Fate, SimulatedDisk, State }
-import ./outages
 import ./protocol { EventId, EventKind, Link }
-import ./rules { is_chain, is_safe }
+import ./rules
 import ./schedule { Attempts, Round, Schedule }
+import ./terms/promises { is_chain, state_at }
+import ./terms/steps { is_safe }
 
 pub data Crash {
   broken: Link,  // The power fails at the end of the round in which its later event begins.
@@ -70,7 +71,7 @@ pub fn find(dependencies: Dependencies, kinds: [EventKind], schedule: Schedule) 
 }
 
 spec fn state_in(round: Int, kind: EventKind, issued: Attempts) -> State {
-  if kind == :announcement { :unwritten } else { outages.state_at(round, issued) }
+  if kind == :announcement { :unwritten } else { state_at(round, issued) }
 }
 
 // Runs the schedule on a new disk, and stops short of the flush that ends `last_round`.

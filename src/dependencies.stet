@@ -2,7 +2,8 @@
 // be answered in one pass.
 import graph { Graph }
 import ./protocol { EventId, Link }
-import ./rules { are_flipped, are_in_order, are_within, is_cycle }
+import ./terms/promises { are_within, is_cycle }
+import ./terms/steps { are_flipped, are_in_order }
 
 pub type Dependencies { pub readonly event_count: Size, pub readonly links: List<Link> }
   claim are_within(@links, @event_count) and are_in_order(@links)

@@ -1,68 +1,14 @@
-// Every crash that the simulated disk could produce, and when one loses. These terms speak of the
-// protocol as it was written, with nothing dropped. None of this is built into the program.
-import ./covering { covers, depends_on, is_checksum_chain, is_needless, is_pruned }
-import ./disk { State, Trace }
+// Lemmas that relate the ways to say that a schedule is safe.
+import ./covering
+import ./disk { Trace }
 import ./protocol { Link }
-import ./rules { Chain, are_within, is_chain, is_flushed, is_safe }
+import ./rules
 import ./schedule { Attempts }
-
-// The power fails at some point in a round. `traces` has what's left of each event, where an
-// announcement that was made counts as whole.
-pub spec data Outage { round: Int, traces: List<Trace> }
-
-// The state of a write once all of this round's have been issued. A power cut that comes sooner
-// leaves nothing new, since any attempt may be lost until it's flushed.
-pub spec fn state_at(round: Int, issued: Attempts) -> State {
-  if round < issued.first { return :unwritten }
-  if round < issued.last { :timed_out } else if round == issued.last { :cached } else { :durable }
+import ./terms/promises {
+  Chain, Outage, are_within, covers, depends_on, has_every_flush, has_its_flush, is_chain,
+  is_needless, never_loses,
 }
-
-pub spec fn Outage.is_possible(self, rounds: [Attempts]) -> Bool {
-  @traces.size == rounds.size
-    and every event, trace in @traces { state_at(@round, rounds[event]).can_leave(trace) }
-}
-
-// Recovery accepts a write if it's whole, and so is all that its checksum covers.
-pub spec fn Outage.accepts(self, links: [Link], write: Int) -> Bool {
-  every part, trace in @traces {
-    if depends_on(links, write, part) { trace == :whole }
-  }
-}
-
-// The later event has had an effect, though recovery doesn't accept the earlier write. Even a torn
-// write has one, unless it holds a checksum of the earlier write, which lets recovery ignore it.
-pub spec fn Outage.breaks(self, links: [Link], link: Link) -> Bool {
-  has_effect = if covers(links, link.later, link.earlier) {
-    @accepts(links, link.later)
-  } else {
-    @traces.get(link.later) is some(:torn | :whole)
-  }
-
-  link.kind == :ordering and has_effect and not @accepts(links, link.earlier)
-}
-
-// No crash can break a requirement.
-pub spec fn never_loses(rounds: [Attempts], links: [Link]) -> Bool {
-  every outage: Outage {
-    if outage.is_possible(rounds) {
-      every link in links { not outage.breaks(links, link) }
-    }
-  }
-}
-
-// If this is an ordering that no checksum makes unnecessary, it has a flush between its two ends,
-// and so has each write that its earlier end covers.
-pub spec fn has_its_flush(link: Link, rounds: [Attempts], links: [Link]) -> Bool {
-  if link.kind == :ordering and not is_needless(links, link) {
-    link.later < rounds.size and every write, round in rounds {
-      if depends_on(links, link.earlier, write) { round.last < rounds[link.later].first }
-    }
-  }
-}
-
-pub spec fn has_every_flush(rounds: [Attempts], links: [Link]) -> Bool {
-  are_within(links, rounds.size) and every link in links { has_its_flush(link, rounds, links) }
-}
+import ./terms/steps { is_flushed, is_pruned, is_safe }
 
 // Those flushes are enough, even for the orderings that were dropped.
 pub proof fn flushes_prevent_loss(rounds: [Attempts], links: [Link]) {

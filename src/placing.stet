@@ -2,25 +2,10 @@
 // schedule's own.
 import ./schedule { Position }
 import ./stretches { Stretch, are_served }
+import ./terms/promises { are_rising, is_as_good, kept_count }
 
 // Each flush has a witness, which is a stretch that needs it and can't share another's.
 pub data Placing { flushes: List<Position>, witnesses: List<Stretch> }
-
-pub spec fn are_rising(flushes: [Position]) -> Bool {
-  every j in 0..flushes.size {
-    every i in 0..j { flushes[i] < flushes[j] }
-  }
-}
-
-pub spec fn kept_count(flushes: [Position], own: [Position]) -> Int {
-  flushes.count(flush => own.has(flush))
-}
-
-// `other` doesn't have fewer flushes, and if it has as few, it doesn't keep more.
-pub spec fn is_as_good(flushes: [Position], other: [Position], own: [Position]) -> Bool {
-  flushes.size < other.size
-    or (flushes.size == other.size and kept_count(other, own) <= kept_count(flushes, own))
-}
 
 // There's a witness for each flush, which is the only one in it, and no two witnesses overlap.
 pub spec fn Placing.is_explained(self) -> Bool {

@@ -1,8 +1,10 @@
 // Groups the events into the fewest rounds.
 import ./dependencies { Dependencies }
 import ./protocol { EventId, Link }
-import ./rules { are_in_order, is_chain, is_safe, keeps_links, ordering_count }
+import ./rules
 import ./schedule { Attempts, Round, Schedule }
+import ./terms/promises { is_chain, ordering_count }
+import ./terms/steps { are_in_order, is_safe, keeps_links, leads_back }
 
 // `chain` is a longest chain of dependencies, with an ordering for each of the schedule's flushes.
 pub data Plan { schedule: Schedule, chain: List<Link> }
@@ -113,7 +115,7 @@ fn Placement.chain_to(self, last: EventId, links: [Link]) -> List<Link> {
   var chain = List<Link>(), event = last
   while @rounds[event] > 0 {
     invariant event < @rounds.size and ordering_count(chain) + @rounds[event] == @rounds[last]
-    invariant rules.leads_back(chain, links, last, event)
+    invariant leads_back(chain, links, last, event)
     decreases if @rounds[event] > 0 { @causes[event] + 1 } else { 0 }
 
     cause = links[@causes[event]]

@@ -1,8 +1,9 @@
 // Finds the part of a hand-written order in which each requirement needs a flush.
-import ./completion { Completion, is_last }
+import ./completion { Completion }
 import ./dependencies { Dependencies }
 import ./protocol { Link }
 import ./schedule { Attempts, Position }
+import ./terms/promises { is_last }
 
 // A stretch starts at the last attempt of the link's earlier write or of any that it covers, and
 // ends at the first attempt of the link's later event. It needs a flush at a position above

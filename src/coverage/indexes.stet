@@ -1,9 +1,10 @@
 // Says in constant time whether a holder covers a write. It always knows where the checksums form
 // trees, and elsewhere it may not.
-import ../covering { covers }
+import ../covering
 import ../dependencies { Dependencies }
 import ../protocol { EventId, Link }
-import ../rules { are_checksums, are_in_order, are_within }
+import ../terms/promises { are_checksums, are_within, covers }
+import ../terms/steps { are_in_order, rises }
 import ./spans { Span }
 
 // Whether a holder covers a write, directly or through other checksums. No write covers itself.
@@ -26,7 +27,7 @@ pub spec fn Index.describes(self, links: [Link]) -> Bool {
     })
     and (every pair in @outside_forest { covers(links, pair.0, pair.1) })
     and hulls_nest(@hulls, links)
-    and covering.rises(@levels.map(level => Int(level)), links)
+    and rises(@levels.map(level => Int(level)), links)
 }
 
 spec fn hulls_nest(hulls: [Span], links: [Link]) -> Bool {

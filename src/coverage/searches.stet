@@ -1,9 +1,9 @@
 // Finds out whether a holder covers a write, if the two are only a few checksums apart.
 import graph { Graph }
-import ../covering { covers, depends_on }
+import ../covering
 import ../dependencies { Dependencies, is_graph_of }
 import ../protocol { EventId, Link }
-import ../rules { are_checksums }
+import ../terms/promises { are_checksums, covers, depends_on }
 import ./indexes { Coverage, Index, index_is_right }
 
 // `below` leads from each holder to the writes that its checksum names.

@@ -1,8 +1,9 @@
 // Numbers a forest of checksums, so that comparing two writes' spans says whether one is below the
 // other.
-import ../covering { covers }
+import ../covering
 import ../protocol { Link }
-import ../rules { are_checksums, are_in_order, are_within }
+import ../terms/promises { are_checksums, are_within, covers }
+import ../terms/steps { are_in_order }
 
 pub data Span { start: u32, end: u32 }
 

@@ -7,10 +7,9 @@
 // 3. A sweep, which always knows. It goes over all the checksums, for a batch of questions at once.
 //
 // Each of them is proved right, so the choices here only affect the speed.
-import ../covering { is_needless }
 import ../dependencies { Dependencies }
 import ../protocol { Link }
-import ../rules { are_checksums }
+import ../terms/promises { are_checksums, is_needless }
 import ./indexes { Index, index_is_right }
 import ./searches { Search }
 import ./sweeps { Question, batch_size, swept_down, swept_up }

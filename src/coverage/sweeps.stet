@@ -1,10 +1,10 @@
 // Finds out whether holders cover writes, for any tangle of checksums. It gives each of a batch of
 // holders a bit, and passes the bits down all the checksums in one sweep. Or it gives the bits to
 // the writes, and passes them up.
-import ../covering { covers, depends_on }
+import ../covering
 import ../dependencies { Dependencies }
 import ../protocol { EventId, Link }
-import ../rules { are_checksums }
+import ../terms/promises { are_checksums, covers, depends_on }
 
 // How many holders share a sweep. Each needs one bit of a u64.
 pub const batch_size = 64
