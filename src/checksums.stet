@@ -1,8 +1,8 @@
 // Finds the orderings that checksums make unnecessary. Recovery ignores a write unless all that its
 // checksum covers is intact, so it needn't wait for those writes, or for what they cover in turn.
 import ./coverage/strategy
-import ./covering
 import ./dependencies { Cycle, Dependencies }
+import ./lemmas/covering
 import ./protocol { Link }
 import ./terms/promises { is_cycle, is_needless }
 

@@ -1,16 +1,15 @@
-// The commands, from parsed input to a finished answer.
-import ./answers
+// The commands, from parsed input to a finished answer. Their claims are the promises to the user,
+// in the terms of terms/promises.stet.
 import ./checksums
-import ./covering
 import ./crashes { Crash }
 import ./dependencies { Cycle, Dependencies }
-import ./outages
+import ./lemmas/answers
+import ./lemmas/covering
+import ./lemmas/safety
 import ./placing
 import ./planner
 import ./protocol { Link, Protocol }
 import ./report
-import ./retries
-import ./revisions
 import ./schedule { HandWritten, Schedule }
 import ./stretches
 import ./terms/promises {
@@ -55,7 +54,7 @@ pub fn plan(protocol: Protocol) -> Answer {
 
   found = planner.plan(dependencies)
   proof answers.plan_is_best(found.schedule, dependencies.links, protocol)
-  proof answers.flushes_hold_announcements(found.schedule.rounds, protocol)
+  proof safety.flushes_hold_announcements(found.schedule.rounds, protocol)
   Answer { text: report.plan(protocol, found, dropped) }
 }
 
@@ -94,12 +93,12 @@ pub fn check(protocol: Protocol, written: HandWritten) -> Answer {
   }
 
   if find_crash(protocol, dependencies, written.schedule) is some(crash) {
-    proof retries.rounds_have_flushes(written, protocol.events.size)
+    proof safety.rounds_have_flushes(written, protocol.events.size)
     return Answer { text: report.crash(protocol, written, crash), is_faulty: true }
   }
 
-  proof answers.flushes_hold_announcements(rounds, protocol)
-  proof retries.own_flushes_hold_attempts(written, protocol.events.size, links)
+  proof safety.flushes_hold_announcements(rounds, protocol)
+  proof safety.own_flushes_hold_attempts(written, protocol.events.size, links)
   Answer { text: report.safe(written.schedule.flush_count, fewest_flushes(protocol, dependencies)) }
 }
 
@@ -144,16 +143,16 @@ pub fn revise(protocol: Protocol, written: HandWritten) -> Answer {
   }
 
   needs = stretches.find(dependencies, written.positions)
-  proof revisions.pruning_keeps_stretches(needs, positions, dependencies.links, links)
-  proof revisions.safety_needs_stretches(needs, positions, links)
+  proof answers.pruning_keeps_stretches(needs, positions, dependencies.links, links)
+  proof safety.safety_needs_stretches(needs, positions, links)
   if stretches.first_hopeless(needs) is some(stretch) {
     return Answer { text: report.hopeless(protocol, written, stretch), is_faulty: true }
   }
 
   spec required = needs
   found = placing.best(needs, written.flushes, written.order.size)
-  proof revisions.stretches_give_safety(required, found.flushes, positions, links)
-  proof retries.stretches_hold_attempts(
+  proof safety.stretches_give_safety(required, found.flushes, positions, links)
+  proof safety.stretches_hold_attempts(
     written, protocol.events.size, required, found.flushes, links,
   )
 
@@ -178,8 +177,8 @@ fn find_crash(protocol: Protocol, dependencies: Dependencies, schedule: Schedule
     return crash
   }
 
-  proof outages.safe_has_every_flush(rounds, dependencies.links, links)
-  proof outages.flushes_prevent_loss(rounds, links)
+  proof safety.safe_has_every_flush(rounds, dependencies.links, links)
+  proof safety.flushes_prevent_loss(rounds, links)
   none
 }
 

@@ -1,6 +1,6 @@
 // Finds when a write can first count, which is once all that its checksum covers has been issued.
 // The times are rounds in the search for a crash, and positions in a revision.
-import ./covering
+import ./lemmas/covering
 import ./protocol { EventId, Link }
 import ./schedule { Attempts, Time }
 import ./terms/promises { are_within, covers, depends_on, is_chain, is_last }

@@ -2,8 +2,8 @@
 import ./completion { Completion }
 import ./dependencies { Dependencies }
 import ./disk { Fate, SimulatedDisk, State }
+import ./lemmas/chains
 import ./protocol { EventId, EventKind, Link }
-import ./rules
 import ./schedule { Attempts, Round, Schedule }
 import ./terms/promises { is_chain, state_at }
 import ./terms/steps { is_safe }
@@ -61,7 +61,7 @@ pub fn find(dependencies: Dependencies, kinds: [EventKind], schedule: Schedule) 
   })
 
   broken = unflushed.min_by(link => (rounds[link.later].first, link.line)) else {
-    proof rules.completion_is_safe(rounds, completion.times, links)
+    proof chains.completion_is_safe(rounds, completion.times, links)
     return none
   }
 

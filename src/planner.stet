@@ -1,7 +1,7 @@
 // Groups the events into the fewest rounds.
 import ./dependencies { Dependencies }
+import ./lemmas/chains
 import ./protocol { EventId, Link }
-import ./rules
 import ./schedule { Attempts, Round, Schedule }
 import ./terms/promises { is_chain, ordering_count }
 import ./terms/steps { are_in_order, is_safe, keeps_links, leads_back }
@@ -38,7 +38,7 @@ pub fn plan(dependencies: Dependencies) -> Plan {
 
   placement = place(dependencies)
   rounds = placement.rounds.map(round => Attempts.once(round))
-  proof rules.completion_is_safe(rounds, placement.rounds, links)
+  proof chains.completion_is_safe(rounds, placement.rounds, links)
   last = placement.rounds.find_max_by(round => round)
     else return Plan { schedule: Schedule { rounds: [], flush_count: 0 }, chain: [] }
 
@@ -47,7 +47,7 @@ pub fn plan(dependencies: Dependencies) -> Plan {
   prove every other: Schedule {
     if other.is_in_range() and is_safe(other.rounds, links) { flush_count <= other.flush_count }
   } by {
-    rules.chain_needs_flushes(chain, links, other.rounds, other.flush_count)
+    chains.chain_needs_flushes(chain, links, other.rounds, other.flush_count)
   }
 
   Plan { schedule: Schedule { rounds, flush_count }, chain }

@@ -1,7 +1,7 @@
 // Says in constant time whether a holder covers a write. It always knows where the checksums form
 // trees, and elsewhere it may not.
-import ../covering
 import ../dependencies { Dependencies }
+import ../lemmas/covering
 import ../protocol { EventId, Link }
 import ../terms/promises { are_checksums, are_within, covers }
 import ../terms/steps { are_in_order, rises }

@@ -1,7 +1,7 @@
 // Finds out whether a holder covers a write, if the two are only a few checksums apart.
 import graph { Graph }
-import ../covering
 import ../dependencies { Dependencies, is_graph_of }
+import ../lemmas/covering
 import ../protocol { EventId, Link }
 import ../terms/promises { are_checksums, covers, depends_on }
 import ./indexes { Coverage, Index, index_is_right }

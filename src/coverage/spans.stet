@@ -1,6 +1,6 @@
 // Numbers a forest of checksums, so that comparing two writes' spans says whether one is below the
 // other.
-import ../covering
+import ../lemmas/covering
 import ../protocol { Link }
 import ../terms/promises { are_checksums, are_within, covers }
 import ../terms/steps { are_in_order }

@@ -1,8 +1,8 @@
 // Finds out whether holders cover writes, for any tangle of checksums. It gives each of a batch of
 // holders a bit, and passes the bits down all the checksums in one sweep. Or it gives the bits to
 // the writes, and passes them up.
-import ../covering
 import ../dependencies { Dependencies }
+import ../lemmas/covering
 import ../protocol { EventId, Link }
 import ../terms/promises { are_checksums, covers, depends_on }
 

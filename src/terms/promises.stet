@@ -14,8 +14,8 @@
 //   is_safe          step     Each chain that ends in an ordering has a flush. Of the links that
 //                             are kept, this holds just when `has_every_flush` does of them all.
 //
-// The planner and the search for a crash prove `is_safe`, and lemmas lead from there to the rest.
-// It's in steps.stet, with the other shared terms that are only steps in a proof.
+// The planner and the search for a crash prove `is_safe`, and lemmas/safety.stet leads from there
+// to the rest. It's in steps.stet, with the other shared terms that are only steps in a proof.
 //
 // The promises also use a few methods, which have to be beside their types: `Crash.is_possible`,
 // `Crash.is_losing`, `Placing.is_explained`, `State.can_leave`, `Stretch.holds` and

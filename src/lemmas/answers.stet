@@ -1,20 +1,16 @@
-// Lemmas about plans and crash examples.
+// Lemmas that carry an answer over from the links that are kept to the whole protocol.
+import ../crashes { Crash }
+import ../planner { needs_at_least }
+import ../protocol { Link, Protocol }
+import ../schedule { Attempts, Schedule }
+import ../stretches { Stretch }
+import ../terms/promises {
+  Chain, are_within, has_every_flush, is_chain, is_fewest, is_real_loss, is_sound, never_loses,
+  outage_of,
+}
+import ../terms/steps { are_all_required, is_pruned, is_safe }
 import ./covering
-import ./crashes { Crash }
-import ./outages
-import ./planner { needs_at_least }
-import ./protocol { Link, Protocol }
-import ./schedule { Attempts, Schedule }
-import ./terms/promises {
-  Chain, announcements_wait, has_every_flush, is_chain, is_fewest, is_real_loss, is_sound,
-  never_loses, outage_of,
-}
-import ./terms/steps { is_pruned, is_safe }
-
-pub proof fn flushes_hold_announcements(rounds: [Attempts], protocol: Protocol) {
-  require rounds.size == protocol.events.size, has_every_flush(rounds, protocol.links)
-  claim announcements_wait(rounds, protocol)
-}
+import ./safety
 
 // What the planner claims of the links that are kept carries over to the whole protocol.
 pub proof fn plan_is_best(schedule: Schedule, kept: [Link], protocol: Protocol) {
@@ -23,15 +19,15 @@ pub proof fn plan_is_best(schedule: Schedule, kept: [Link], protocol: Protocol) 
   claim has_every_flush(schedule.rounds, protocol.links) and is_sound(schedule, protocol)
   claim is_fewest(schedule.flush_count, protocol)
 
-  outages.safe_has_every_flush(schedule.rounds, kept, protocol.links)
+  safety.safe_has_every_flush(schedule.rounds, kept, protocol.links)
 
   // The schedule is sound, and every other sound one is safe in the planner's terms.
-  outages.flushes_prevent_loss(schedule.rounds, protocol.links)
+  safety.flushes_prevent_loss(schedule.rounds, protocol.links)
   prove every other: Schedule {
     if is_sound(other, protocol) { schedule.flush_count <= other.flush_count }
   } by {
-    outages.loss_needs_flushes(other.rounds, protocol.links)
-    outages.every_flush_is_safe(other.rounds, kept, protocol.links)
+    safety.loss_needs_flushes(other.rounds, protocol.links)
+    safety.every_flush_is_safe(other.rounds, kept, protocol.links)
   }
 }
 
@@ -59,4 +55,25 @@ pub proof fn crash_is_real(crash: Crash, rounds: [Attempts], kept: [Link], proto
 
   outage = outage_of(crash, kinds, rounds)
   prove outage.is_possible(rounds)
+}
+
+// The stretches of the links that are kept are those of the whole protocol.
+pub proof fn pruning_keeps_stretches(
+  stretches: [Stretch],
+  positions: [Attempts],
+  kept: [Link],
+  links: [Link],
+) {
+  require is_pruned(kept, links), are_within(links, positions.size)
+  require every stretch in stretches { stretch.is_of(kept, positions) }
+  require every link in kept {
+    if link.kind == :ordering {
+      any stretch in stretches { stretch.link == link }
+    }
+  }
+
+  claim are_all_required(stretches, positions, links)
+
+  covering.covering_is_kept(links, kept)
+  covering.covering_is_kept(kept, links)
 }

@@ -1,14 +1,17 @@
-// Lemmas that relate the ways to say that a schedule is safe.
-import ./covering
-import ./disk { Trace }
-import ./protocol { Link }
-import ./rules
-import ./schedule { Attempts }
-import ./terms/promises {
-  Chain, Outage, are_within, covers, depends_on, has_every_flush, has_its_flush, is_chain,
-  is_needless, never_loses,
+// Lemmas that relate the ways to say that a schedule is safe, which terms/promises.stet lists.
+import ../disk { Trace }
+import ../protocol { Link, Protocol }
+import ../schedule { Attempts, HandWritten, Position }
+import ../stretches { Stretch, are_served }
+import ../terms/promises {
+  Chain, Outage, announcements_wait, are_enough, are_within, attempts_wait, covers, depends_on,
+  has_every_flush, has_its_flush, is_chain, is_flushed_by, is_needless, never_loses, rounds_with,
 }
-import ./terms/steps { is_flushed, is_pruned, is_safe }
+import ../terms/steps { are_all_required, is_flushed, is_pruned, is_safe }
+import ./chains
+import ./covering
+
+// ## `has_every_flush` holds just when `never_loses` does
 
 // Those flushes are enough, even for the orderings that were dropped.
 pub proof fn flushes_prevent_loss(rounds: [Attempts], links: [Link]) {
@@ -54,6 +57,8 @@ pub proof fn loss_needs_flushes(rounds: [Attempts], links: [Link]) {
   }
 }
 
+// ## `is_safe` holds just when `has_every_flush` does
+
 // The planner and the search for a crash work on the links that are kept, and speak of chains.
 pub proof fn safe_has_every_flush(rounds: [Attempts], kept: [Link], links: [Link]) {
   require is_pruned(kept, links), are_within(links, rounds.size), is_safe(rounds, kept)
@@ -70,11 +75,11 @@ proof fn safe_has_its_flush(link: Link, rounds: [Attempts], kept: [Link], links:
   claim has_its_flush(link, rounds, links)
 
   if link.kind == :checksum or is_needless(links, link) { return }
-  rules.chain_is_flushed(Chain { links: [link] }, kept, rounds)
+  chains.chain_is_flushed(Chain { links: [link] }, kept, rounds)
   prove every chain: Chain {
     if is_chain(chain.links + [link], kept) { is_flushed(chain.links + [link], rounds) }
   } by {
-    rules.chain_is_flushed(Chain { links: chain.links + [link] }, kept, rounds)
+    chains.chain_is_flushed(Chain { links: chain.links + [link] }, kept, rounds)
   }
 }
 
@@ -119,4 +124,79 @@ proof fn follow_chain(
 
     follow_chain(rounds, kept, links, chain, at + 1, write)
   }
+}
+
+// ## Flushes `are_enough` just when each stretch has one
+
+// Flushes that are enough leave no stretch without one.
+pub proof fn safety_needs_stretches(stretches: [Stretch], positions: [Attempts], links: [Link]) {
+  require are_all_required(stretches, positions, links)
+  claim every flushes: [Position] {
+    if are_enough(flushes, positions, links) { are_served(stretches, flushes) }
+  }
+
+  prove every flushes: [Position] {
+    if are_enough(flushes, positions, links) { are_served(stretches, flushes) }
+  } by {
+    loss_needs_flushes(rounds_with(flushes, positions), links)
+  }
+}
+
+// A flush in each stretch is enough.
+pub proof fn stretches_give_safety(
+  stretches: [Stretch],
+  flushes: [Position],
+  positions: [Attempts],
+  links: [Link],
+) {
+  require are_all_required(stretches, positions, links), are_served(stretches, flushes)
+  require flushes.size <= u32.max_value()
+  claim are_enough(flushes, positions, links)
+
+  flushes_prevent_loss(rounds_with(flushes, positions), links)
+}
+
+// ## `announcements_wait` and `attempts_wait` follow
+
+pub proof fn flushes_hold_announcements(rounds: [Attempts], protocol: Protocol) {
+  require rounds.size == protocol.events.size, has_every_flush(rounds, protocol.links)
+  claim announcements_wait(rounds, protocol)
+}
+
+// The flush that ends the round of a write's last attempt is ahead of all that begins later.
+pub proof fn rounds_have_flushes(written: HandWritten, event_count: Int) {
+  spec rounds = written.schedule.rounds
+  spec own = written.flushes
+
+  require written.orders(event_count), written.counts_flushes()
+
+  claim every write, round in rounds {
+    every begun, event in written.order {
+      if round.last < rounds[event].first { is_flushed_by(write, begun, written.order, own) }
+    }
+  } by {
+    prove written.positions[write].last < own[round.last] <= begun
+  }
+}
+
+pub proof fn own_flushes_hold_attempts(written: HandWritten, event_count: Int, links: [Link]) {
+  require written.orders(event_count),
+    written.counts_flushes(),
+    has_every_flush(written.schedule.rounds, links)
+  claim attempts_wait(written.order, written.flushes, links)
+
+  rounds_have_flushes(written, event_count)
+}
+
+pub proof fn stretches_hold_attempts(
+  written: HandWritten,
+  event_count: Int,
+  stretches: [Stretch],
+  flushes: [Position],
+  links: [Link],
+) {
+  require written.orders(event_count),
+    are_all_required(stretches, written.positions, links),
+    are_served(stretches, flushes)
+  claim attempts_wait(written.order, flushes, links)
 }

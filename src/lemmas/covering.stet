@@ -1,10 +1,10 @@
 // Lemmas about what a checksum covers.
-import ./protocol { Link }
-import ./terms/promises {
+import ../protocol { Link }
+import ../terms/promises {
   Chain, are_checksums, covers, depends_on, is_chain, is_checksum_chain, is_circular, is_cycle,
   is_needless,
 }
-import ./terms/steps { are_flipped, are_in_order, has_checksums_of, is_pruned, rises }
+import ../terms/steps { are_flipped, are_in_order, has_checksums_of, is_pruned, rises }
 
 pub proof fn chain_covers(chain: Chain, links: [Link], holder: Int, write: Int) {
   require is_checksum_chain(chain.links, links, write, holder)

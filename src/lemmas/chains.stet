@@ -1,8 +1,8 @@
 // Lemmas about `is_safe`: what's enough for it, and how many flushes it takes.
-import ./protocol { Link }
-import ./schedule { Attempts }
-import ./terms/promises { Chain, is_chain, ordering_count }
-import ./terms/steps { is_flushed, is_safe, waits_for_completion }
+import ../protocol { Link }
+import ../schedule { Attempts }
+import ../terms/promises { Chain, is_chain, ordering_count }
+import ../terms/steps { is_flushed, is_safe, waits_for_completion }
 
 pub proof fn chain_is_flushed(chain: Chain, links: [Link], rounds: [Attempts]) {
   require is_safe(rounds, links), is_chain(chain.links, links)
