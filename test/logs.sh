@@ -1,30 +1,18 @@
 #!/bin/sh
 # Runs the built program, $PROGRAM, on long logs in which some writes have several checksums on
 # them. Each run needs a second or two, and is stopped if it takes quadratic time.
-set -eu
+. "$(dirname "$0")/helpers.sh"
 size=1000000
-cpu_seconds=15
-
-# Runs the program, and saves what it prints in the file out.
-run() {
-  (ulimit -t $cpu_seconds; exec "$PROGRAM" "$@" > out) ||
-    { echo "$*: failed, or took over $cpu_seconds s"; exit 1; }
-}
-
-expect_count() {
-  found=$(grep -c -- "$2" out) || true
-  [ "$found" = "$1" ] || { echo "expected $1 lines with '$2', but got $found"; exit 1; }
-}
 
 # Takes a protocol, how many flushes it needs, and how many lines of orderings it drops.
 expect_answers() {
-  run plan "$1"
+  expect_exit 0 plan "$1"
   expect_count 1 "^# $2 flushes, the fewest possible.$"
   expect_count "$3" '^#   [^ ]* before '
   mv out planned
-  run check "$1" planned
+  expect_exit 0 check "$1" planned
   expect_count 1 "^Safe: .* It has $2 flushes, the fewest possible.$"
-  run revise "$1" planned
+  expect_exit 0 revise "$1" planned
   expect_count 1 " $2 kept, 0 added, 0 removed.$"
 }
 

@@ -1,9 +1,8 @@
 #!/bin/sh
 # Has the built program, $PROGRAM, plan long logs of random transactions. Each needs a second or two,
 # and is stopped if it takes quadratic time.
-set -eu
+. "$(dirname "$0")/helpers.sh"
 size=2000000
-cpu_seconds=15
 
 # Prints a log that repeats one transaction, which is drawn from a seed. Each of its writes covers
 # and waits for others of that transaction, of the one before, or the header. A seal at the end
@@ -40,7 +39,7 @@ random_log() {
 }
 
 for seed in 1 2 3 4 5 6; do
-  random_log $seed > log
-  (ulimit -t $cpu_seconds; exec "$PROGRAM" plan log > /dev/null) ||
-    { echo "seed $seed: failed, or took over $cpu_seconds s"; exit 1; }
+  random_log $seed > seed-$seed
+  expect_exit 0 plan seed-$seed
+  rm seed-$seed
 done
