@@ -42,3 +42,11 @@ expect_count() {
 expect_text() {
   grep -qF -- "$2" "$1" || fail "expected '$2' in $1, but got: $(head -c 1000 "$1")"
 }
+
+# Calls the function with this name in a folder of its own, so that no case can use another's files.
+run_case() {
+  echo "case: $1"
+  mkdir "$1"
+  (cd "$1"; "$1")
+  rm -r "$1"
+}
