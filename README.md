@@ -1,21 +1,12 @@
 # Where the Flushes Go
-`flushes` reads a commit protocol's writes and ordering needs, places as few disk flushes as possible, and explains why each one remains. Given a faulty hand-written schedule, it shows a crash that loses. It can also revise a schedule, to say which of its flushes are needed.
+A disk may store writes in any order until it's told to flush, and flushes are slow. `flushes` is a command for people who write or review storage code, and want to know which flushes are really needed.
+
+You describe a commit protocol: its writes, which of them must be durable before others begin, and when success is announced. The command places as few flushes as possible, and explains why each one remains. It can also check a schedule that you wrote by hand, show a crash that breaks it, and revise its flushes.
+
+## Plan a protocol
+Build the program from the top of the project:
 
     stet build -o tmp/flushes
-
-## Describe a protocol
-| Statement | Meaning |
-|-|-|
-| `write A B ...` | Declares writes, before any other line uses them. Their order means nothing. |
-| `need A B ... before C` | A and B must be durable before C begins. |
-| `checksum C covers A B ...` | C holds a checksum of A and B, and recovery ignores C unless it accepts both. So C needn't wait for them, or for what they cover, but whatever waits for C does. |
-| `announce NAME after A B ...` | Success is announced only once A and B are durable. There can be several announcements. |
-
-**Don't declare a checksum on a write that recovery can't afford to ignore,** such as the only superblock. Its orderings after what it covers would be dropped, so a crash could leave it on the disk with a checksum that fails, and no good copy. There's no way to pin an ordering.
-
-A statement can end with `: a reason`, which the explanations quote. `#` begins a comment. A name can hold neither, so `inode:7` and `page#1` are refused.
-
-A colon at the end of a name begins a reason too, so `announce ok after C: D:` would only wait for `C`. In either file, a reason is therefore refused if each of its words either names a write that's already declared or ends in a colon. An empty reason is accepted, and so is any reason on a `flush`. **One other word is enough to get a reason accepted,** even a misspelled name or a write that's only declared later, and its names then count for nothing. So `write c: a again` isn't an attempt of `a`.
 
 This is examples/wal.protocol:
 
@@ -31,7 +22,8 @@ This is examples/wal.protocol:
     need page1 page2 before log-reset: the log is the only good copy
     announce committed after commit
 
-## Plan it
+`plan` prints a schedule for it:
+
     $ tmp/flushes plan examples/wal.protocol
     # 2 flushes, the fewest possible.
     write frame1 frame2 commit
@@ -48,7 +40,23 @@ This is examples/wal.protocol:
     # Dropped, because the later write's checksum covers the earlier one:
     #   frame1 frame2 before commit (line 4)
 
-Circular requirements get a cycle in place of a schedule.
+The commit needn't wait for the frames, because its checksum lets recovery tell whether they arrived. If the requirements are circular, `plan` prints a cycle in place of a schedule.
+
+Before you rely on an answer, read [Assumptions and warnings](#assumptions-and-warnings).
+
+## Describe your own
+A protocol has one statement on each line.
+
+| Statement | Meaning |
+|-|-|
+| `write A B ...` | This declares writes, before any other line uses them. Their order means nothing. |
+| `need A B ... before C` | A and B must be durable before C begins. |
+| `checksum C covers A B ...` | C holds a checksum of A and B, and recovery ignores C unless it accepts both. So C needn't wait for them, or for what they cover, but whatever waits for C does. |
+| `announce NAME after A B ...` | Success is announced only once A and B are durable. There can be several announcements. |
+
+A statement can end with `: a reason`, which the explanations quote. `#` begins a comment. A name can hold neither, so `inode:7` and `page#1` are refused.
+
+A colon at the end of a name begins a reason too, so `announce ok after C: D:` would only wait for `C`. In a protocol or a schedule, a reason is therefore refused if each of its words either names a write that's already declared or ends in a colon. An empty reason is accepted, and so is any reason on a `flush`.
 
 ## Check a schedule
 A schedule has `write`, `flush` and `announce` lines, so a printed plan is one too. In examples/journal-faulty.schedule, the flush before the commit block is missing:
@@ -85,7 +93,7 @@ The simulated disk caches each write, and may store cached writes at any time an
 
 The output is a schedule too. A flush that isn't needed leaves a comment, such as `# removed: flush (line 2)`, and if reordering would save more, the heading says `# In another order, 1 would do.`
 
-Each reason is a requirement's *stretch* of the schedule. It starts at the last attempt of the awaited write or of any that it covers, whichever comes last, and ends at the first attempt of what waits. If a stretch would start after its end, no flush can help, and `revise` reports that requirement in place of a schedule.
+Each requirement that's cited needs a flush somewhere in its *stretch* of the schedule. That starts at the last attempt of the awaited write or of any that it covers, whichever comes last, and ends at the first attempt of what waits. If a stretch would start after its end, no flush can help, and `revise` reports that requirement in place of a schedule.
 
 ## Send a write again
 A schedule can have a write any number of times, on one line or several. Each time is an *attempt*. Every attempt but the last timed out, so it may or may not have reached the disk, and no flush vouches for it. This is examples/journal-resent.schedule:
@@ -117,20 +125,37 @@ A write *begins* with its first attempt, so all that it waits for has to be flus
 
 The same name means the same bytes, so `check` and `revise` print a note on standard error for each write that's repeated, with the line of its second attempt. After ten, the rest get one line, such as `and 2 more`. Notes don't change the answer or the exit code.
 
-**A block that's written twice with different contents needs two names, and an ordering between them.** Declare `write v1 v2`, and add `need v1 before v2`. Without that they can share a round, and v1 may land last and undo v2. If v2's checksum covers v1, that ordering is dropped like any other, so leave such a checksum out.
+## Assumptions and warnings
+The answers, and the proofs behind them, assume four things about your system.
+
+- **A `flush` reaches every device that the protocol writes to.** `flush: sdb` counts for all of them, since `sdb` is only a reason.
+- **Recovery ignores a write unless it and all that its checksum covers are intact, and ignoring it does no harm.** So a dropped ordering never counts as broken.
+- **An attempt that timed out can't still reach the disk after its write is flushed.**
+- **No write undoes another that's still needed.** `flushes` doesn't know which names share a block.
+
+It's also easy to write a protocol that doesn't say what you mean.
+
+- **Don't declare a checksum on a write that recovery can't afford to ignore,** such as the only superblock. Its orderings after what it covers would be dropped, so a crash could leave it on the disk with a checksum that fails, and no good copy. There's no way to pin an ordering.
+- **Leave out a checksum whose holder counts even when the checksum fails,** as in an intent log. With `need intent before data`, `checksum intent covers data` makes a cycle.
+- **A block that's written twice with different contents needs two names, and an ordering between them.** Declare `write v1 v2`, and add `need v1 before v2`. Without that there may be no flush between them, so v1 may land last and undo v2. If v2's checksum covers v1, that ordering is dropped like any other, so leave such a checksum out.
+- **Names in a reason count for nothing.** One other word is enough to get a reason accepted, even a misspelled name or a write that's only declared later. So `write c: a again` isn't an attempt of `a`.
 
 ## Input and exit codes
-Either file can be `-`, for standard input. The exit code is 0 for a plan, a safe schedule or a revision, 1 for a cycle, a losing crash or an order that no flush can help, 2 for input that can't be used, and 3 if output was lost. If the reader closes the pipe, as `head` does, it's 141.
+Either file can be `-`, for standard input.
+
+| Code | Meaning |
+|-|-|
+| 0 | The answer is a plan, a safe schedule or a revision. |
+| 1 | The answer is a cycle, a losing crash or an order that no flush can help. |
+| 2 | The input can't be used. |
+| 3 | Some of the output was lost. |
+| 102 | The program ran out of memory. |
+| 141 | The reader closed the pipe, as `head` does. |
 
 ## What's proved
-The proofs cover how each answer is worked out. Reading your files and printing the answer are only tested. The claims are in src/commands.stet.
+The proofs cover how each answer is worked out. Reading your files and printing the answer are only tested. The claims are in src/commands.stet, and their terms are defined in src/terms/promises.stet. `stet prove` checks them.
 
 A *crash* is a power cut at any point. A write survives it if a flush has followed its last attempt. Any other write that has been sent may be kept, lost or torn. A crash *loses* if a write has reached the disk, even torn, or success has been announced, while something that it waits for isn't intact. Waiting for a write includes waiting for all that its checksum covers.
-
-The proofs assume three things about your system:
-- Recovery ignores a write unless it and all that its checksum covers are intact, and ignoring it does no harm. So a dropped ordering never counts as broken.
-- An attempt that timed out can't still reach the disk after its write is flushed.
-- No write undoes another that's still needed. `flushes` doesn't know which names share a block.
 
 **Every command:**
 - An ordering is dropped just when its later write's checksum covers the earlier one, directly or through other checksums.
@@ -151,25 +176,26 @@ The proofs assume three things about your system:
 **`revise`:**
 - It says that no flush can help just when every placing of flushes in that order has a crash that loses. It then cites one of the protocol's requirements, whose stretch has no room for a flush.
 - Otherwise its flushes make the order safe, as `check` means it. No fewer would, and no safe placing with as few keeps more of the schedule's own.
-- It has one reason for each flush. Each is one of the protocol's own requirements and wasn't dropped, and its flush is the only one in its stretch. The stretches don't overlap.
+- It cites one requirement for each flush. Each is one of the protocol's own and wasn't dropped, and its flush is the only one in its stretch. The stretches don't overlap.
 - It calls the schedule safe as written just when no crash loses. Its number for another order is the fewest that any safe schedule can have.
 
-**Notes:** the attempts that are picked for them are exactly the second attempts of the repeated writes, in order. This claim is in src/schedule.stet.
+**Notes:** the attempts that are picked for them are exactly the second attempts of the repeated writes, in order. This claim is in src/repeats.stet.
 
 **Checked on every call:** each step of a reported cycle is one of the protocol's requirements, and the last leads back to the first. If the graph library ever found a false cycle, the program would panic and not print it.
 
-**Only tested:**
-- That your files are read as they're meant, with no requirement, attempt or flush missed, and which reasons are refused.
-- The exit codes and the printed text, including a plan's schedule, the notes, every line number, which announcements a crash lists, and that a line of dropped orderings names each write once.
-- How many flushes `check` says that your schedule has, and which and how many `revise` calls kept, added or removed.
-- That a printed revision has every attempt and announcement in your order, with the flushes where they were placed. So it's also only tested that revising a revision changes no flush.
-- Which crash is shown, where a cycle begins, which of several equally good placings a revision has, and which requirements it cites.
-- That the program doesn't panic.
+## What's only tested
+No proof covers any of these:
+- Your files are read as they're meant, with no requirement, attempt or flush missed, and the right reasons are refused.
+- The exit codes and the printed text are right. That includes a plan's schedule, the notes, every line number, which announcements a crash lists, and that a line of dropped orderings names each write once. Exit code 102 has only been tried by hand.
+- `check` counts your schedule's flushes rightly, and `revise` is right about which and how many are kept, added or removed.
+- A printed revision has every attempt and announcement in your order, with the flushes where they were placed. So it's also only tested that revising a revision changes no flush.
+- The rules in NOTES.md decide which crash is shown, where a cycle begins, which of several equally good placings a revision has, and which requirements it cites.
+- The program doesn't panic.
 
-On random protocols of up to six writes and three announcements, with and without writes that are sent again, the printed answers are read back and judged by a model that tries every crash, torn writes included, every shorter schedule, and every placing of flushes in a schedule's order.
+On random protocols of up to six writes and three announcements, with and without writes that are sent again, the printed answers are read back and judged by a model that tries every crash, torn writes included, every shorter schedule, and every placing of flushes in a schedule's order. `stet test --scripts` runs all the tests.
 
 ## Speed
-A chain of a million writes takes about 0.6 s and 210 MB to plan, 0.8 s and 245 MB to check, and about a second and 280 MB to revise. A million attempts of one write take 0.2 s.
+A chain of a million writes takes about 0.6 s and 210 MB to plan, 0.8 s and 260 MB to check, and about a second and 300 MB to revise. A million attempts of one write take 0.2 s.
 
 The work is linear if no write has two checksums on it. Where some do, ordinary logs still take about a second for a million writes, and twice as long for twice as many. That goes for orderings whose two writes are a few checksums apart, and for those that share a write with many others, such as a header that every frame waits for.
 
