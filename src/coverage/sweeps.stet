@@ -33,6 +33,7 @@ pub fn swept_down(checksums: Dependencies, take questions: List<Question>) -> Li
 
   var covered = List<Question>(), bits = List.filled(checksums.event_count, u64(0))
   for at, group in by_holder {
+    // No question is kept wrongly, and none has been missed so far.
     invariant every question in covered { questions.has(question) and question.is_yes(links) }
     invariant every i in 0..at {
       every question in by_holder[i] {

@@ -75,11 +75,8 @@ proof fn safe_has_its_flush(link: Link, rounds: [Attempts], kept: [Link], links:
   claim has_its_flush(link, rounds, links)
 
   if link.kind == :checksum or is_needless(links, link) { return }
-  chains.chain_is_flushed(Chain { links: [link] }, kept, rounds)
   prove every chain: Chain {
     if is_chain(chain.links + [link], kept) { is_flushed(chain.links + [link], rounds) }
-  } by {
-    chains.chain_is_flushed(Chain { links: chain.links + [link] }, kept, rounds)
   }
 }
 
